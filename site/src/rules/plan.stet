@@ -1,0 +1,128 @@
+// Everything that the clerk chooses. All times are whole minutes, and a time of day is the number
+// of minutes since midnight.
+import json { Json }
+import ./town { Detour, Place, Route, direct_minutes }
+
+// The minutes between departures. Each divides an hour, so that every hour looks like the last.
+pub type Headway = Int where it is 10 | 15 | 20 | 30 | 60
+pub const headways: List<Headway> = [10, 15, 20, 30, 60]
+
+pub type Rest = Int where 0 <= it <= 15
+pub type MinutePast = Int where 0 <= it <= 59
+pub type ChangingTime = Int where 0 <= it <= 10
+pub type LongestWait = Int where 1 <= it <= 30
+pub type FirstHour = Int where 5 <= it <= 9
+pub type LastHour = Int where 16 <= it <= 23
+
+// How one route is run. A bus takes its `rest` at the square, after each trip on the route.
+pub data Service { headway: Headway = 30, rest: Rest = 4, leaves_at: MinutePast = 0 }
+
+// The first minute of each hour at which a bus leaves the square.
+pub fn Service.first_minute(self) -> MinutePast { @leaves_at % @headway }
+
+// Which routes' buses may continue onto each other.
+pub table Links | label: Str {
+  separate      | "None"
+  one_and_two   | "1 + 2"
+  one_and_three | "1 + 3"
+  two_and_three | "2 + 3"
+  all_three     | "All"
+}
+
+// Linked routes share a pool of buses, which is named after the first of them.
+pub table pool_of(links: Links, route: Route) -> Route {
+  :all_three     | _         => :riverside
+  :one_and_two   | :hillside => :riverside
+  :one_and_three | :station  => :riverside
+  :two_and_three | :station  => :hillside
+  _              | _         => route
+}
+
+pub fn Links.joins(self, a: Route, b: Route) -> Bool { pool_of(self, a) == pool_of(self, b) }
+
+claim every a: Route {
+  every b: Route {
+    if a != b {
+      not Links.separate.joins(a, b)
+        and Links.all_three.joins(a, b)
+        and Links.one_and_two.joins(a, b) == (a != :station and b != :station)
+        and Links.one_and_three.joins(a, b) == (a != :hillside and b != :hillside)
+        and Links.two_and_three.joins(a, b) == (a != :riverside and b != :riverside)
+    }
+  }
+}
+
+pub data Plan {
+  services: [Service; 3] = [Service {}, Service { leaves_at: 2 }, Service {}],
+  detours: Set<Detour> = Set(),
+  links: Links = :separate,
+  changing_time: ChangingTime = 3,
+  longest_wait: LongestWait = 10,
+  first_hour: FirstHour = 7,
+  last_hour: LastHour = 19,
+}
+
+pub Service is Json
+pub Links is Json
+pub Plan is Json
+
+pub fn Plan.service(self, route: Route) -> edit Service { @services[Int(route)] }
+
+// Buses leave the square from `day_start`, up to but not including `day_end`.
+pub fn Plan.day_start(self) -> Int { @first_hour * 60 }
+pub fn Plan.day_end(self) -> Int { @last_hour * 60 }
+
+pub fn Plan.serves(self, place: Place) -> Bool {
+  Detour.all.any(detour => detour.place == place and @detours.has(detour))
+}
+
+pub fn Plan.detour_minutes(self, route: Route) -> Int {
+  claim result >= 0
+
+  Detour.all.sum(detour => if detour.route == route and @detours.has(detour) {
+    detour.minutes
+  } else {
+    0
+  })
+}
+
+// The time from leaving the square to getting back to it.
+pub fn Plan.driving_minutes(self, route: Route) -> Int {
+  direct_minutes(route) + @detour_minutes(route)
+}
+
+// The time from leaving the square to being able to leave it again.
+pub fn Plan.cycle_minutes(self, route: Route) -> Int {
+  @driving_minutes(route) + @service(route).rest
+}
+
+pub type Change =
+  | detour(Detour, is_on: Bool)
+  | headway(Route, Headway)
+  | rest(Route, Rest)
+  | leaves_at(Route, MinutePast)
+  | links(Links)
+  | changing_time(ChangingTime)
+  | longest_wait(LongestWait)
+  | first_hour(FirstHour)
+  | last_hour(LastHour)
+
+pub fn Plan.after(self, changes: [Change]) -> Plan {
+  var plan = self
+  for change in changes {
+    match change {
+      :detour(detour, true) => _ = plan.detours.add(detour)
+      :detour(detour, false) => _ = plan.detours.swap_remove(detour)
+      :headway(route, minutes) => plan.service(route).headway = minutes
+      :rest(route, minutes) => plan.service(route).rest = minutes
+      :leaves_at(route, minute) => plan.service(route).leaves_at = minute
+      :links(links) => plan.links = links
+      :changing_time(minutes) => plan.changing_time = minutes
+      :longest_wait(minutes) => plan.longest_wait = minutes
+      :first_hour(hour) => plan.first_hour = hour
+      :last_hour(hour) => plan.last_hour = hour
+    }
+  }
+
+  plan
+}

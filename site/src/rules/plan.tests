@@ -1,0 +1,24 @@
+test "a detour lengthens only its own route" {
+  plan = Plan {}.after([:detour(:hillside_clinic, true), :detour(:hillside_school, true)])
+  expect Route.all.map(route => plan.driving_minutes(route)) == [25, 31, 23]
+  expect Route.all.map(route => plan.cycle_minutes(route)) == [29, 35, 27]
+  expect Place.all.filter(place => plan.serves(place)) == [Place.clinic, Place.school]
+}
+
+test "a detour that's switched on twice counts once, and switches off" {
+  plan = Plan {}.after([:detour(:riverside_clinic, true), :detour(:riverside_clinic, true)])
+  expect plan.detour_minutes(:riverside) == 3
+  expect plan.after([:detour(:riverside_clinic, false)]) == Plan {}
+}
+
+test "a plan reads back as it was saved" (plan: Plan) {
+  expect json.try_decode<Plan>(json.encode(plan)) == plan
+}
+
+test "a saved plan with a setting that's out of range isn't read" {
+  expect json.try_decode<Plan>(`{"services":[{"headway":20},{},{}]}`) is not none
+  expect json.try_decode<Plan>(`{"services":[{"headway":0},{},{}]}`) is none
+  expect json.try_decode<Plan>(`{"services":[{"rest":-1},{},{}]}`) is none
+  expect json.try_decode<Plan>(`{"services":[{},{}]}`) is none
+  expect json.try_decode<Plan>(`{"changing_time":2.5}`) is none
+}
