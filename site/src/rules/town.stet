@@ -57,3 +57,8 @@ pub fn Route.detours(self) -> List<Detour> { Detour.all.filter(detour => detour.
 pub fn Route.stops(self) -> List<Stop> { Stop.all.filter(stop => stop.route == self) }
 
 pub fn Route.others(self) -> List<Route> { Route.all.filter(other => other != self) }
+
+// The stop at which a detour rejoins its route.
+pub fn Detour.before(self) -> Stop { Stop.all[Int(@after) + 1] }
+
+claim every detour: Detour { detour.after.route == detour.route == detour.before().route }

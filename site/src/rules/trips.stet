@@ -1,0 +1,84 @@
+// The trips that a plan calls for, and when each one reaches its stops.
+import ./plan { Plan }
+import ./town { Detour, Route, Stop, direct_minutes }
+
+// One loop of a route, from the square back to the square.
+pub data Trip { route: Route, leaves: Int, arrives: Int }
+
+// When the bus that made this trip has had its rest.
+pub fn Trip.rested(self, plan: Plan) -> Int { @arrives + plan.service(@route).rest }
+
+spec fn is_called_for(plan: Plan, trip: Trip) -> Bool {
+  service = plan.service(trip.route)
+  plan.first_hour * 60 <= trip.leaves < plan.last_hour * 60
+    and trip.leaves % service.headway == service.leaves_at % service.headway
+    and trip.arrives == trip.leaves + plan.driving_minutes(trip.route)
+}
+
+spec fn comes_before(a: Trip, b: Trip) -> Bool {
+  a.leaves < b.leaves or (a.leaves == b.leaves and Int(a.route) < Int(b.route))
+}
+
+// The trips are listed as they leave, and none is listed twice.
+pub spec fn are_in_order(trips: [Trip]) -> Bool {
+  every later in 0..trips.size {
+    every earlier in 0..later { comes_before(trips[earlier], trips[later]) }
+  }
+}
+
+pub fn trips_of(plan: Plan) -> List<Trip> {
+  claim every trip: Trip { result.has(trip) == is_called_for(plan, trip) }
+  claim are_in_order(result)
+  claim every trip in result { trip.leaves < trip.arrives < 24 * 60 }
+
+  var trips = List<Trip>()
+  for minute in plan.day_start()..plan.day_end() {
+    invariant every trip: Trip {
+      trips.has(trip) == (is_called_for(plan, trip) and trip.leaves < minute)
+    }
+
+    for index, route in Route.all {
+      invariant every trip: Trip {
+        trips.has(trip)
+          == (is_called_for(plan, trip)
+            and (trip.leaves < minute or (trip.leaves == minute and Int(trip.route) < index)))
+      }
+
+      service = plan.service(route)
+      if minute % service.headway == service.first_minute() {
+        trips.push(Trip { route, leaves: minute, arrives: minute + plan.driving_minutes(route) })
+      }
+    }
+  }
+
+  trips
+}
+
+pub type Halt = square | stop(Stop) | detour(Detour)
+
+pub fn Halt.title(self) -> Str {
+  match self {
+    :square => "Square"
+    :stop(stop) => stop.title
+    :detour(detour) => detour.place.title
+  }
+}
+
+// A bus reaches `halt` this many minutes after it leaves the square.
+pub data Call { halt: Halt, minute: Int }
+
+pub fn calls_of(plan: Plan, route: Route) -> List<Call> {
+  var calls: List<Call> = [Call { halt: :square, minute: 0 }], delay = 0
+  for stop in route.stops() {
+    calls.push(Call { halt: :stop(stop), minute: stop.minute + delay })
+    detour = Detour.all.first_where(it => it.after == stop and plan.detours.has(it)) else continue
+
+    // The place is halfway along its detour, which rejoins the route at the next stop.
+    around = detour.before().minute - stop.minute + detour.minutes
+    calls.push(Call { halt: :detour(detour), minute: stop.minute + delay + around / 2 })
+    delay += detour.minutes
+  }
+
+  calls.push(Call { halt: :square, minute: direct_minutes(route) + delay })
+  calls
+}

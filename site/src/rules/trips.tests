@@ -1,0 +1,26 @@
+test "a half-hourly route makes two trips an hour, and none at the closing hour" {
+  trips = trips_of(Plan {}).filter(trip => trip.route == :riverside)
+  expect trips.size == 24
+  expect trips.first() == Trip { route: :riverside, leaves: 7 * 60, arrives: 7 * 60 + 25 }
+  expect trips.last() == Trip { route: :riverside, leaves: 18 * 60 + 30, arrives: 18 * 60 + 55 }
+}
+
+test "a route that leaves at :50 every 20 minutes also leaves at :10 and :30" {
+  plan = Plan {}.after([:leaves_at(:station, 50), :headway(:station, 20)])
+  times = trips_of(plan).filter(trip => trip.route == :station).map(trip => trip.leaves - 7 * 60)
+  expect times[..4] == [10, 30, 50, 70]
+}
+
+test "a detour delays the stops after it, and not those before" {
+  plan = Plan {}.after([:detour(:riverside_clinic, true), :detour(:riverside_supermarket, true)])
+  expect calls_of(plan, :riverside).map(call => "{call.halt.title()} {call.minute}") == [
+    "Square 0", "Library 4", "Clinic 7", "Chapel 11", "Old Mill 16", "Wharf 21", "Supermarket 25",
+    "Bridge 29", "Square 32",
+  ]
+}
+
+test "the calls run forward in time, and end when the trip arrives" (plan: Plan, route: Route) {
+  calls = calls_of(plan, route)
+  for i in 1..calls.size { expect calls[i - 1].minute < calls[i].minute }
+  expect calls.last() == Call { halt: :square, minute: plan.driving_minutes(route) }
+}
