@@ -1,0 +1,135 @@
+// Which bus makes each trip.
+import ./plan { Plan }
+import ./trips { Trip, are_in_order, trips_of }
+
+// Buses are numbered from 0, in the order that they first leave the square.
+pub type Bus = Size
+
+// One bus can make both trips only if it may go from the one route to the other, and it has
+// arrived and taken its whole rest by the time that it has to leave.
+spec fn can_follow(plan: Plan, first: Trip, second: Trip) -> Bool {
+  plan.links.joins(first.route, second.route)
+    and second.leaves - first.arrives >= plan.service(first.route).rest
+}
+
+// `bus_of` gives each trip one of `fleet` buses, and asks nothing impossible of any of them.
+spec fn is_workable(plan: Plan, trips: [Trip], bus_of: [Bus], fleet: Int) -> Bool {
+  bus_of.size == trips.size and every later in 0..trips.size {
+    bus_of[later] < fleet and every earlier in 0..later {
+      if bus_of[earlier] == bus_of[later] { can_follow(plan, trips[earlier], trips[later]) }
+    }
+  }
+}
+
+// No bus could make two of the trips at these positions.
+spec fn all_clash(plan: Plan, trips: [Trip], positions: [Size]) -> Bool {
+  (every at in positions { at < trips.size }) and every a in 0..positions.size {
+    every b in 0..positions.size {
+      if a != b {
+        positions[a] != positions[b]
+          and not can_follow(plan, trips[positions[a]], trips[positions[b]])
+      }
+    }
+  }
+}
+
+// `bus_of` has the bus for each of `trips`. `pinch` has the position of one trip for each bus, and
+// since those all clash, it's the evidence that the plan can't be run with fewer.
+pub type Roster {
+  pub readonly plan: Plan,
+  pub readonly trips: List<Trip>,
+  pub readonly bus_of: List<Bus>,
+  pub readonly pinch: List<Size>,
+}
+  claim are_in_order(@trips)
+  claim is_workable(@plan, @trips, @bus_of, @pinch.size)
+  claim all_clash(@plan, @trips, @pinch)
+
+// Each trip goes to the bus that has been ready for longest. A bus is added only if none is ready.
+pub fn Roster.new(plan: Plan) -> Roster {
+  claim result.plan == plan and result.trips == trips_of(plan)
+
+  trips = trips_of(plan)
+  var bus_of = List<Bus>(), latest = List<Size>(), pinch = List<Size>()
+  for at, trip in trips {
+    invariant latest.size == pinch.size
+    invariant is_workable(plan, trips[..at], bus_of, latest.size)
+    invariant every bus in 0..latest.size { latest[bus] < at and bus_of[latest[bus]] == bus }
+    invariant every done in 0..at { done <= latest[bus_of[done]] }
+    invariant every bus in 0..pinch.size { pinch[bus] < at and bus_of[pinch[bus]] == bus }
+    invariant all_clash(plan, trips, pinch)
+
+    if readiest(plan, trips, latest, trip) is some(bus) {
+      bus_of.push(bus)
+      latest[bus] = at
+    } else {
+      // Every bus that may run this route is busy now, so their trips clash with this one.
+      pinch = List.filled_by(latest.size, bus => {
+        is_linked = plan.links.joins(trips[latest[bus]].route, trip.route)
+        if is_linked { latest[bus] } else { pinch[bus] }
+      })
+
+      bus_of.push(latest.size)
+      latest.push(at)
+      pinch.push(at)
+    }
+  }
+
+  Roster { plan, trips, bus_of, pinch }
+}
+
+// `latest` has the position in `trips` of each bus's latest trip.
+fn readiest(plan: Plan, trips: [Trip], latest: [Size], next: Trip) -> Bus? {
+  proved require every at in latest { at < trips.size }
+  claim match result {
+    some(bus) => bus < latest.size and can_follow(plan, trips[latest[bus]], next)
+    none => every at in latest { not can_follow(plan, trips[at], next) }
+  }
+
+  var best: Bus? = none, ready_since = next.leaves
+  for bus, at in latest {
+    rested = trips[at].rested(plan)
+    is_better = if best is none { rested <= next.leaves } else { rested < ready_since }
+    if is_better and plan.links.joins(trips[at].route, next.route) {
+      (best, ready_since) = (bus, rested)
+    }
+  }
+
+  best
+}
+
+pub fn Roster.fleet(self) -> Size { @pinch.size }
+
+// A bus's trips, in the order that it makes them.
+pub fn Roster.day_of(self, bus: Bus) -> List<Trip> {
+  claim every at in 0..@trips.size { result.has(@trips[at]) == (@bus_of[at] == bus) }
+  claim every trip in result { @trips.has(trip) }
+  claim every later in 0..result.size {
+    every earlier in 0..later { can_follow(@plan, result[earlier], result[later]) }
+  }
+
+  var day = List<Trip>()
+  for at, trip in @trips {
+    if @bus_of[at] == bus { day.push(trip) }
+  }
+
+  day
+}
+
+pub proof fn every_trip_has_exactly_one_bus(roster: Roster, trip: Trip) {
+  require roster.trips.has(trip)
+  claim any owner in 0..roster.fleet() {
+    every bus: Bus { roster.day_of(bus).has(trip) == (bus == owner) }
+  }
+
+  owner = roster.bus_of[roster.trips.find(trip) else 0]
+  prove owner < roster.fleet() and every bus: Bus { roster.day_of(bus).has(trip) == (bus == owner) }
+}
+
+// The town is never told to pay for a bus that it could do without.
+pub proof fn no_smaller_fleet_works(roster: Roster, bus_of: [Bus], fleet: Size) {
+  require is_workable(roster.plan, roster.trips, bus_of, fleet)
+  claim roster.fleet() <= fleet
+
+  pigeonhole_in_range(roster.pinch, at => bus_of.get(at) else 0, 0, fleet)
+}
