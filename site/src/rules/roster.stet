@@ -1,6 +1,7 @@
 // Which bus makes each trip.
 import ./plan { Plan }
 import ./trips { Trip, are_in_order, trips_of }
+import ./town { Route }
 
 // Buses are numbered from 0, in the order that they first leave the square.
 pub type Bus = Size
@@ -99,6 +100,11 @@ fn readiest(plan: Plan, trips: [Trip], latest: [Size], next: Trip) -> Bus? {
 }
 
 pub fn Roster.fleet(self) -> Size { @pinch.size }
+
+// How many buses run this route and those that are linked to it.
+pub fn Roster.pool_size(self, route: Route) -> Size {
+  @pinch.count(at => @plan.links.joins(@trips[at].route, route))
+}
 
 // A bus's trips, in the order that it makes them.
 pub fn Roster.day_of(self, bus: Bus) -> List<Trip> {

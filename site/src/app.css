@@ -1,0 +1,10 @@
+.page { max-width: 1560px; margin: 0 auto; padding: 14px 20px 48px; }
+
+.masthead { display: flex; flex-wrap: wrap; align-items: center; gap: 8px 12px; margin-bottom: 12px; }
+.masthead img { width: 44px; height: 44px; }
+.masthead hgroup { flex: 1 1 240px; }
+.masthead h1 { font-size: 1.45rem; font-weight: 800; letter-spacing: -0.02em; }
+.masthead p { margin: 0; }
+
+main { display: grid; grid-template-columns: 360px minmax(0, 1fr); gap: 12px; align-items: start; }
+.settings { display: grid; gap: 12px; }

@@ -1,0 +1,55 @@
+// The numbers in a plan that are typed, or stepped up and down.
+import ./plan { Change, ChangingTime, FirstHour, LastHour, LongestWait, MinutePast, Plan, Rest }
+import ./town { Route }
+
+pub type Setting =
+  | rest(Route)
+  | leaves_at(Route)
+  | changing_time
+  | longest_wait
+  | first_hour
+  | last_hour
+
+pub fn Setting.value_in(self, plan: Plan) -> Int {
+  match self {
+    :rest(route) => plan.service(route).rest
+    :leaves_at(route) => plan.service(route).first_minute()
+    :changing_time => plan.changing_time
+    :longest_wait => plan.longest_wait
+    :first_hour => plan.first_hour
+    :last_hour => plan.last_hour
+  }
+}
+
+pub fn Setting.limits(self) -> (Int, Int) {
+  match self {
+    :rest(_) => (0, 15)
+    :leaves_at(_) => (0, 59)
+    :changing_time => (0, 10)
+    :longest_wait => (1, 30)
+    :first_hour => (5, 9)
+    :last_hour => (16, 23)
+  }
+}
+
+pub fn Setting.change_to(self, number: Int) -> Change? {
+  // The limits that the clerk is told are the ones that are kept.
+  claim (result is not none) == (@limits().0 <= number <= @limits().1)
+
+  match self {
+    :rest(route) => :rest(route, try Rest.of(number))
+    :leaves_at(route) => :leaves_at(route, try MinutePast.of(number))
+    :changing_time => :changing_time(try ChangingTime.of(number))
+    :longest_wait => :longest_wait(try LongestWait.of(number))
+    :first_hour => :first_hour(try FirstHour.of(number))
+    :last_hour => :last_hour(try LastHour.of(number))
+  }
+}
+
+// Departures go round the clock. The other settings stop at their limits.
+pub fn Setting.step(self, plan: Plan, amount: Int) -> Change? {
+  number = @value_in(plan) + amount
+  @change_to(
+    if self is :leaves_at(route) { number.floor_mod(plan.service(route).headway) } else { number }
+  )
+}

@@ -1,0 +1,27 @@
+.route-mark {
+  display: inline-grid;
+  flex: none;
+  place-items: center;
+  width: 1.5em;
+  height: 1.5em;
+  border-radius: 50%;
+  background: var(--route);
+  color: var(--panel);
+  font-size: 0.9em;
+  font-weight: 700;
+  line-height: 1;
+  print-color-adjust: exact;
+}
+
+.price {
+  padding: 1px 5px;
+  border-radius: 5px;
+  color: var(--panel);
+  font-size: 0.68rem;
+  font-weight: 700;
+  line-height: 1.25;
+  white-space: nowrap;
+}
+
+.costs { background: var(--bad); }
+.saves { background: var(--good); }

@@ -1,0 +1,95 @@
+// One route's settings, with a bar that shows how its minutes turn into buses.
+import icons { Icon }
+import ../rules/plan { headways }
+import ../rules/town { Detour, Route, direct_minutes }
+import ../rules/words
+import ../state/desk
+import ./controls { Choice, Choices, Stepper }
+import ./marks { Price, RouteMark }
+
+pub view RouteCard(route: Route) {
+  live partners = route.others().filter(other => desk.plan.links.joins(route, other))
+
+  name = "Route {route.number}"
+
+  <section class="panel route-card route-{route.number}" aria-label={name}>
+    <header>
+      <h2><RouteMark route={route}/>" {route.title}"</h2>
+      <p class="pool">
+        <b>{words.buses(desk.roster.pool_size(route))}</b>
+        if not @partners.is_empty() {
+          " shared with {words.listed(@partners.map(it => "{it.number}"))}"
+        }
+      </p>
+    </header>
+    <CycleBar route={route} is_linked={not @partners.is_empty()}/>
+    <div>
+      for detour in route.detours() { <DetourSwitch detour={detour}/> }
+    </div>
+    <Choices label="Every (min)" name="{name} frequency">
+      for headway in headways {
+        <Choice
+          group="headway-{route.number}"
+          label="{headway}"
+          name="{name} every {headway} minutes"
+          is_chosen={desk.plan.service(route).headway == headway}
+          change={:headway(route, headway)}
+        />
+      }
+    </Choices>
+    <Stepper setting={:rest(route)} label="Rest after a trip (min)" name="{name} rest"/>
+    <Stepper setting={:leaves_at(route)} label="Leaves at (min past)" name="{name} departure"/>
+  </section>
+}
+
+view DetourSwitch(detour: Detour) {
+  live is_on = desk.plan.detours.has(detour)
+
+  <label class="detour-switch">
+    <input
+      type="checkbox"
+      role="switch"
+      aria-label="Route {detour.route.number} via {detour.place.title}"
+      checked={@is_on}
+      on.change={desk.apply([:detour(detour, checked)])}
+    />
+    <span>"via {detour.place.title} " <span class="hint">"+{detour.minutes} min"</span></span>
+    <Price buses={desk.price_of(:detour(detour, not @is_on))}/>
+  </label>
+}
+
+// The bar is an hour wide. Each box is the time between two departures, and a route that's on its
+// own needs a bus for every box that its cycle reaches into, however slightly.
+view CycleBar(route: Route, is_linked: Bool) {
+  service = desk.plan.service(route)
+  cycle = desk.plan.cycle_minutes(route)
+  alone = cycle.ceil_div(service.headway)
+
+  <figure class="cycle">
+    <div class="boxes" aria-hidden="true">
+      for _ in 0..alone {
+        <span class="box" style.width="{percent_of_hour(service.headway)}%">
+          <Icon name={icons.bus}/>
+        </span>
+      }
+    </div>
+    <div class="spans" aria-hidden="true">
+      <span class="driving" style.width="{percent_of_hour(direct_minutes(route))}%"></span>
+      <span
+        class="detouring"
+        style.width="{percent_of_hour(desk.plan.detour_minutes(route))}%"
+      ></span>
+      <span class="resting" style.width="{percent_of_hour(service.rest)}%"></span>
+    </div>
+    <figcaption class="hint">
+      "{desk.plan.driving_minutes(route)} driving + {service.rest} rest = " <b>"{cycle} min"</b>
+      if is_linked {
+        ", {words.buses(alone)} if alone"
+      } else {
+        ", {alone * service.headway - cycle} to spare"
+      }
+    </figcaption>
+  </figure>
+}
+
+fn percent_of_hour(minutes: Int) -> F64 { F64(minutes) * 100.0 / 60.0 }

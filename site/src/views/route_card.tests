@@ -1,0 +1,49 @@
+import test_tabs { css, open_tab }
+
+with test_tabs
+
+test "the clinic's price shows before it's switched on, and is what it then costs" {
+  tab = open_tab("/")
+  expect tab.texts(css(".route-1 .detour-switch .price")) == ["+1 bus", "+1 bus"]
+  expect tab.texts(css(".route-2 .detour-switch .price")) == ["+1 bus"]
+  expect tab.texts(css(".route-1 figcaption")) == ["25 driving + 4 rest = 29 min, 1 to spare"]
+  tab.click("Route 1 via Clinic")
+  expect tab.texts(css(".pool")) == ["2 buses", "1 bus", "1 bus"]
+  expect tab.texts(css(".route-1 figcaption")) == ["28 driving + 4 rest = 32 min, 28 to spare"]
+  expect tab.texts(css(".route-1 .detour-switch .price")) == ["−1 bus"]
+  expect tab.count(css(".route-1 .box")) == 2
+  expect tab.attribute(css(".route-1 .detouring"), "style") == "width: 5%;"
+}
+
+test "a route that runs more often needs more buses" {
+  tab = open_tab("/")
+  tab.click("Route 3 every 10 minutes")
+  expect tab.texts(css(".pool")) == ["1 bus", "1 bus", "3 buses"]
+  expect tab.is_checked("Route 3 every 10 minutes") and tab.is_checked("Route 2 every 30 minutes")
+}
+
+test "the step that tips a route over warns of it" {
+  tab = open_tab("/")
+  expect tab.count(css(".stepper .price")) == 0
+  tab.click("Route 1 rest: more")
+  expect tab.texts(css(".stepper button:last-child .price")) == ["+1 bus"]
+  tab.click("Route 1 rest: more")
+  expect tab.texts(css(".route-1 .pool")) == ["2 buses"]
+}
+
+test "a rest stops at 0, but a departure goes round the clock" {
+  tab = open_tab("/")
+  tab.type("Route 1 rest", " 0")
+  tab.press("enter")
+  expect tab.is_disabled("Route 1 rest: less")
+  tab.click("Route 1 departure: less")
+  expect tab.value("Route 1 departure") == "29"
+}
+
+test "an entry that isn't a whole number in range is turned down" {
+  tab = open_tab("/")
+  tab.type("Route 1 rest", each("", "2.5", "16", "-1", "soon"))
+  tab.press("enter")
+  expect tab.value("Route 1 rest") == "4"
+  expect tab.is_visible("Route 1 rest has to be a whole number from 0 to 15.")
+}
