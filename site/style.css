@@ -26,6 +26,8 @@ body {
   font-variant-numeric: tabular-nums;
 }
 
+h1, h2, h3, p, figure { margin: 0; }
+
 .panel {
   display: flex;
   flex-direction: column;

@@ -6,5 +6,14 @@
 .masthead h1 { font-size: 1.45rem; font-weight: 800; letter-spacing: -0.02em; }
 .masthead p { margin: 0; }
 
-main { display: grid; grid-template-columns: 360px minmax(0, 1fr); gap: 12px; align-items: start; }
-.settings { display: grid; gap: 12px; }
+main, main > div { display: grid; grid-template-columns: minmax(0, 1fr); gap: 12px; }
+.settings { grid-template-columns: repeat(4, minmax(0, 1fr)); }
+
+@media (max-width: 1250px) {
+  .settings { grid-template-columns: repeat(2, minmax(0, 1fr)); }
+}
+
+@media (max-width: 720px) {
+  .page { padding-inline: 10px; }
+  .settings { grid-template-columns: minmax(0, 1fr); }
+}

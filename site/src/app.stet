@@ -1,6 +1,8 @@
 import widgets/toasts
 import ./rules/town { Route }
 import ./views/route_card { RouteCard }
+import ./views/scoreboard { Scoreboard }
+import ./views/town_card { TownCard }
 
 view Page() {
   <div class="page">
@@ -13,9 +15,11 @@ view Page() {
         </p>
       </hgroup>
     </header>
+    <Scoreboard/>
     <main>
       <div class="settings">
         for route in Route.all { <RouteCard route={route}/> }
+        <TownCard/>
       </div>
     </main>
     <toasts.ToastList/>

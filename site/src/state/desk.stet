@@ -7,7 +7,13 @@ pub var plan = Plan {}
 pub live roster = Roster(@plan)
 pub live transfers = hourly_transfers(@roster)
 
-pub fn apply(changes: [Change]) { @plan = @plan.after(changes) }
+// The plan as it was before the latest change, if there has been one since the page opened.
+pub var previous: Plan? = none
+
+pub fn apply(changes: [Change]) {
+  @previous = @plan
+  @plan = @plan.after(changes)
+}
 
 // How many buses a change would add. It's negative if the change would save some.
 pub fn price_of(change: Change) -> Int { Roster(@plan.after([change])).fleet() - @roster.fleet() }

@@ -22,7 +22,7 @@
   min-width: 46px;
   height: 28px;
   min-height: 0;
-  padding: 0 8px;
+  padding: 0 4px;
   border-radius: 7px;
   font-weight: 600;
   cursor: pointer;

@@ -16,12 +16,11 @@
 .price {
   padding: 1px 5px;
   border-radius: 5px;
-  color: var(--panel);
   font-size: 0.68rem;
   font-weight: 700;
   line-height: 1.25;
   white-space: nowrap;
 }
 
-.costs { background: var(--bad); }
-.saves { background: var(--good); }
+.costs { background: color-mix(in srgb, var(--bad) 14%, var(--panel)); color: var(--bad); }
+.saves { background: var(--good); color: var(--panel); }

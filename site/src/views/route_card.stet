@@ -26,7 +26,7 @@ pub view RouteCard(route: Route) {
     <div>
       for detour in route.detours() { <DetourSwitch detour={detour}/> }
     </div>
-    <Choices label="Every (min)" name="{name} frequency">
+    <Choices label="Every" name="{name} frequency">
       for headway in headways {
         <Choice
           group="headway-{route.number}"
@@ -44,6 +44,7 @@ pub view RouteCard(route: Route) {
 
 view DetourSwitch(detour: Detour) {
   live is_on = desk.plan.detours.has(detour)
+  live price = desk.price_of(:detour(detour, not @is_on))
 
   <label class="detour-switch">
     <input
@@ -54,7 +55,8 @@ view DetourSwitch(detour: Detour) {
       on.change={desk.apply([:detour(detour, checked)])}
     />
     <span>"via {detour.place.title} " <span class="hint">"+{detour.minutes} min"</span></span>
-    <Price buses={desk.price_of(:detour(detour, not @is_on))}/>
+    if @is_on and @price != 0 { <small class="hint">"if off"</small> }
+    <Price buses={@price}/>
   </label>
 }
 

@@ -1,0 +1,67 @@
+// Says in words how two plans differ, and what the difference costs.
+import ./plan { Change, Plan }
+import ./roster { Roster }
+import ./town { Detour, Route }
+import ./words
+
+pub fn changes_between(before: Plan, after: Plan) -> List<Change> {
+  var wanted: List<Change> = [:links(after.links)]
+  for detour in Detour.all { wanted.push(:detour(detour, after.detours.has(detour))) }
+  for route in Route.all {
+    service = after.service(route)
+    wanted.push(:headway(route, service.headway))
+    wanted.push(:rest(route, service.rest))
+    wanted.push(:leaves_at(route, service.leaves_at))
+  }
+
+  wanted.push(:changing_time(after.changing_time))
+  wanted.push(:longest_wait(after.longest_wait))
+  wanted.push(:first_hour(after.first_hour))
+  wanted.push(:last_hour(after.last_hour))
+  wanted.filter(change => before.after([change]) != before)
+}
+
+pub fn describe(changes: [Change]) -> Text { changes.map(sentence).join(" ") }
+
+fn sentence(change: Change) -> Text {
+  match change {
+    :detour(detour, is_on) => {
+      verb = if is_on { "calls at" } else { "skips" }
+      "Route {detour.route.number} {verb} the {detour.place.name}."
+    }
+    :headway(route, minutes) => "Route {route.number} runs every {minutes} minutes."
+    :rest(route, minutes) => "Route {route.number} rests for {words.minutes(minutes)}."
+    :leaves_at(route, minute) => "Route {route.number} leaves at {words.past_the_hour(minute)}."
+    :links(:separate) => "No routes are linked."
+    :links(:all_three) => "All three routes are linked."
+    :links(pair) => "Routes {pair.label} are linked."
+    :changing_time(minutes) => "Riders need {words.minutes(minutes)} to change."
+    :longest_wait(minutes) => "Riders wait up to {words.minutes(minutes)}."
+    :first_hour(hour) => "The day starts at {words.time_of_day(hour * 60)}."
+    :last_hour(hour) => "The day ends at {words.time_of_day(hour * 60)}."
+  }
+}
+
+pub fn headline(before: Plan, after: Plan) -> Text {
+  fleet = Roster(after).fleet()
+  added: Int = fleet - Roster(before).fleet()
+  amount: Text = if added.abs() == 1 { "a whole bus" } else { "{added.abs()} whole buses" }
+  minutes = extra_minutes(before, after)
+  if added < 0 {
+    "That saves {amount}."
+  } else if added > 0 and minutes > 0 {
+    "{minutes.with_noun("extra minute costs", "extra minutes cost")} {amount}."
+  } else if added > 0 {
+    "That costs {amount}."
+  } else if minutes > 0 {
+    "{minutes.with_noun("extra minute", "extra minutes")}, and no extra bus."
+  } else {
+    "Still {words.buses(fleet)}."
+  }
+}
+
+// Detours and rests are only blamed for a bus if nothing else changed with them.
+fn extra_minutes(before: Plan, after: Plan) -> Int {
+  if not changes_between(before, after).all(it => it is :detour(_, _) | :rest(_, _)) { return 0 }
+  Route.all.sum(route => after.cycle_minutes(route) - before.cycle_minutes(route))
+}
