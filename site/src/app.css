@@ -7,13 +7,14 @@
 .masthead p { margin: 0; }
 
 main, main > div { display: grid; grid-template-columns: minmax(0, 1fr); gap: 12px; }
+.stage { grid-template-columns: minmax(0, 11fr) minmax(0, 10fr) calc(25% - 9px); }
 .settings { grid-template-columns: repeat(4, minmax(0, 1fr)); }
 
 @media (max-width: 1250px) {
-  .settings { grid-template-columns: repeat(2, minmax(0, 1fr)); }
+  .stage, .settings { grid-template-columns: repeat(2, minmax(0, 1fr)); }
 }
 
 @media (max-width: 720px) {
   .page { padding-inline: 10px; }
-  .settings { grid-template-columns: minmax(0, 1fr); }
+  .stage, .settings { grid-template-columns: minmax(0, 1fr); }
 }

@@ -3,6 +3,7 @@ import ./rules/town { Route }
 import ./views/route_card { RouteCard }
 import ./views/scoreboard { Scoreboard }
 import ./views/town_card { TownCard }
+import ./views/town_map { TownMap }
 
 view Page() {
   <div class="page">
@@ -17,6 +18,7 @@ view Page() {
     </header>
     <Scoreboard/>
     <main>
+      <div class="stage"><TownMap/></div>
       <div class="settings">
         for route in Route.all { <RouteCard route={route}/> }
         <TownCard/>

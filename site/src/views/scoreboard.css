@@ -1,6 +1,6 @@
 /* It's dark in both themes, like the blind on the front of a bus. */
 .scoreboard {
-  --blind: light-dark(#1d2530, #07090c);
+  --blind: #1d2530;
   --amber: #ffcf5c;
   --red: #ff8a85;
   --green: #62d394;

@@ -1,0 +1,18 @@
+import test_tabs { css, open_tab }
+
+with test_tabs
+
+test "a click on a detour sends the line that way, and a second brings it back" {
+  tab = open_tab("/")
+  line = css(".line.route-2")
+  direct = tab.attribute(line, "d") else ""
+  expect not direct.contains("495.0 356.0")
+
+  tab.click(css(".route-2.to-school circle"))
+  expect tab.is_checked("Route 2 via School")
+  expect (tab.attribute(line, "d") else "").contains("495.0 356.0")
+  expect tab.texts(css(".place.served")) == ["School"]
+
+  tab.click(css(".route-2.to-school circle"))
+  expect tab.attribute(line, "d") == direct and tab.count(css(".place.served")) == 0
+}
