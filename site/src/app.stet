@@ -1,5 +1,6 @@
 import widgets/toasts
 import ./rules/town { Route }
+import ./views/clock_face { ClockFace }
 import ./views/route_card { RouteCard }
 import ./views/scoreboard { Scoreboard }
 import ./views/town_card { TownCard }
@@ -18,7 +19,7 @@ view Page() {
     </header>
     <Scoreboard/>
     <main>
-      <div class="stage"><TownMap/></div>
+      <div class="stage"><TownMap/><ClockFace/></div>
       <div class="settings">
         for route in Route.all { <RouteCard route={route}/> }
         <TownCard/>

@@ -96,6 +96,11 @@ pub fn Plan.cycle_minutes(self, route: Route) -> Int {
   @driving_minutes(route) + @service(route).rest
 }
 
+// How many buses a route needs if it shares none.
+pub fn Plan.buses_alone(self, route: Route) -> Int {
+  @cycle_minutes(route).ceil_div(@service(route).headway)
+}
+
 pub type Change =
   | detour(Detour, is_on: Bool)
   | headway(Route, Headway)

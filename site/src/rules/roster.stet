@@ -106,6 +106,15 @@ pub fn Roster.pool_size(self, route: Route) -> Size {
   @pinch.count(at => @plan.links.joins(@trips[at].route, route))
 }
 
+// Whether a route's bus is still resting when the route next leaves, with no link to make up for
+// it.
+pub fn Roster.rests_too_late(self, route: Route) -> Bool {
+  service = @plan.service(route)
+  until_departure = (-@plan.driving_minutes(route)).floor_mod(service.headway)
+  linked = Route.all.filter(other => @plan.links.joins(route, other))
+  until_departure < service.rest and @pool_size(route) == linked.sum(it => @plan.buses_alone(it))
+}
+
 // A bus's trips, in the order that it makes them.
 pub fn Roster.day_of(self, bus: Bus) -> List<Trip> {
   claim every at in 0..@trips.size { result.has(@trips[at]) == (@bus_of[at] == bus) }

@@ -33,3 +33,7 @@ test "every bus has work to do" (plan: Plan) {
   roster = Roster(plan)
   for bus in 0..roster.fleet() { expect roster.bus_of[roster.pinch[bus]] == bus }
 }
+
+test "a route on its own needs a bus for each departure in its cycle" (plan: Plan, route: Route) {
+  expect Roster(plan.after([:links(:separate)])).pool_size(route) == plan.buses_alone(route)
+}

@@ -65,7 +65,7 @@ view DetourSwitch(detour: Detour) {
 view CycleBar(route: Route, is_linked: Bool) {
   service = desk.plan.service(route)
   cycle = desk.plan.cycle_minutes(route)
-  alone = cycle.ceil_div(service.headway)
+  alone = desk.plan.buses_alone(route)
 
   <figure class="cycle">
     <div class="boxes" aria-hidden="true">

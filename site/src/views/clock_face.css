@@ -1,0 +1,50 @@
+.dial { width: min(100%, 368px); margin: auto; user-select: none; }
+
+path, .track { fill: none; }
+text { text-anchor: middle; dominant-baseline: central; pointer-events: none; }
+
+.rim { fill: none; stroke: var(--ink); stroke-width: 4; }
+.tick { stroke: var(--faint); }
+.tick.fifth { stroke: var(--ink); stroke-width: 2.5; }
+.numeral { fill: var(--ink); font-size: 16px; font-weight: 600; }
+
+.track { stroke: var(--route); stroke-width: 22; stroke-opacity: 0.15; }
+.rest { stroke: var(--route); stroke-width: 22; stroke-opacity: 0.35; }
+.late .rest { stroke: var(--bad); stroke-opacity: 1; }
+
+.thread { stroke: var(--good); stroke-width: 2.5; transition: opacity 150ms; }
+.thread.dimmed { opacity: 0.1; }
+
+.arrival circle { fill: var(--panel); stroke: var(--route); stroke-width: 3.5; }
+.departure circle { fill: var(--route); stroke: var(--panel); stroke-width: 2; }
+.departure text { fill: var(--panel); font-size: 15px; font-weight: 700; }
+
+ul { margin: 0; padding: 0; list-style: none; }
+li { display: flex; align-items: center; gap: 3px; margin: 0; }
+
+.key { display: flex; flex-wrap: wrap; justify-content: center; gap: 0 10px; font-size: 0.72rem; }
+.key li::before { content: ""; width: 10px; height: 10px; }
+.arrives::before { border: 2px solid; border-radius: 50%; }
+.leaves::before { border-radius: 50%; background: currentColor; }
+.key .rests::before { background: currentColor; opacity: 0.4; }
+.key .late::before { background: var(--bad); }
+.key .connects::before { height: 2px; background: var(--good); }
+
+.pairings { display: grid; grid-template: auto auto / repeat(3, 1fr); grid-auto-flow: column; gap: 4px; }
+
+.pairings li {
+  padding: 3px 6px;
+  border-radius: 7px;
+  background: color-mix(in srgb, currentColor 9%, transparent);
+  font-size: 0.78rem;
+  line-height: 1.2;
+  cursor: default;
+}
+
+.pairings b { margin-left: auto; text-align: right; }
+.met { color: var(--good); }
+.missed { color: var(--bad); }
+
+@media (max-width: 500px) {
+  .pairings { grid-template: none / 1fr 1fr; grid-auto-flow: row; }
+}

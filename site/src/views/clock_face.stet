@@ -1,0 +1,115 @@
+// A typical hour at the square, with a ring for each route and a thread for each connection.
+import icons { Icon }
+import ../drawing/dial
+import ../rules/pairings { Pairing }
+import ../rules/town { Route }
+import ../rules/transfers { typical_hour }
+import ../rules/words
+import ../state/desk
+import ./marks { RouteMark }
+
+// The pairing whose threads stand out, because the pointer is on it.
+var spotlight: Pairing? = none
+
+pub view ClockFace() {
+  <section class="panel clock-face">
+    <header><h2>"An hour at the square"</h2></header>
+    <svg
+      class="dial"
+      viewBox="-240 -240 480 480"
+      role="img"
+      aria-label="Arrivals, departures and connections round the clock"
+    >
+      <Rim/>
+      for route in Route.all { <Ring route={route}/> }
+      <Threads/>
+      for route in Route.all { <Markers route={route}/> }
+    </svg>
+    <ul class="key hint">
+      <li class="arrives">"arrives"</li>
+      <li class="rests">"rests"</li>
+      <li class="rests late">"still resting as it’s due out"</li>
+      <li class="leaves">"leaves"</li>
+      <li class="connects">"connection"</li>
+    </ul>
+    <ul class="pairings" aria-label="Connections">
+      for i, pairing in pairings.all() key i { <PairingChip pairing={pairing}/> }
+    </ul>
+  </section>
+}
+
+view Rim() {
+  <circle class="rim" r="237"/>
+  for minute in 0..60 {
+    is_fifth = minute % 5 == 0
+    <line
+      class="tick"
+      class.fifth={is_fifth}
+      y1="-206"
+      y2={if is_fifth { -196 } else { -201 }}
+      transform="rotate({minute * 6})"
+    />
+    if is_fifth {
+      <text class="numeral" transform="translate({dial.point(F64(minute), 221.0).pair()})">
+        {minute.zero_pad(2)}
+      </text>
+    }
+  }
+}
+
+view Ring(route: Route) {
+  <g class="ring route-{route.number}" class.late={desk.roster.rests_too_late(route)}>
+    <circle class="track" r={dial.ring_radius(route)}/>
+    for i, trip in desk.roster.trips.filter(
+      it => it.route == route and it.arrives / 60 == typical_hour
+    )
+        key i {
+      <path class="rest" d={dial.sweep(route, trip.arrives, route, trip.rested(desk.plan))}/>
+    }
+  </g>
+}
+
+view Threads() {
+  for i, transfer in desk.transfers key i {
+    :connects(leaving) = transfer.outcome else continue
+    arriving = transfer.arriving
+    <path
+      class="thread from-{arriving.route.number} to-{leaving.route.number}"
+      class.dimmed={@spotlight is some(pairing) and not pairing.covers(transfer)}
+      d={dial.sweep(arriving.route, arriving.arrives, leaving.route, leaving.leaves)}
+    />
+  }
+}
+
+view Markers(route: Route) {
+  live trips = desk.roster.trips.filter(it => it.route == route and it.leaves / 60 == typical_hour)
+
+  <g class="route-{route.number}">
+    for i, trip in @trips key i {
+      <g class="arrival" transform="translate({dial.on_ring(route, trip.arrives).pair()})">
+        <title>"Route {route.number} arrives at {words.past_the_hour(trip.arrives)}"</title>
+        <circle r="7.5"/>
+      </g>
+    }
+    for i, trip in @trips key i {
+      <g class="departure" transform="translate({dial.on_ring(route, trip.leaves).pair()})">
+        <circle r="15"/>
+        <text>{(trip.leaves % 60).zero_pad(2)}</text>
+      </g>
+    }
+  </g>
+}
+
+view PairingChip(pairing: Pairing) {
+  verdict = pairing.verdict(desk.plan, desk.transfers)
+
+  <li
+    class={verdict.standing.name}
+    on.pointerenter={@spotlight = pairing}
+    on.pointerleave={@spotlight = none}
+  >
+    <RouteMark route={pairing.from}/>"→"<RouteMark route={pairing.to}/>
+    <b>{verdict.text}</b>
+    if verdict.standing == :met { <Icon name={icons.check}/> }
+  </li>
+}

@@ -1,0 +1,48 @@
+import test_tabs { css, open_tab }
+
+with test_tabs
+
+test "the clock has each route's minutes, and a thread for every connection" {
+  tab = open_tab("/")
+  expect tab.texts(css(".departure")) == ["00", "30", "02", "32", "00", "30"]
+  expect tab.count(css(".thread")) == 12 and tab.count(css(".ring.late")) == 0
+  expect tab.texts(css(".pairings .met b"))
+    == ["7 min", "5 min", "7 min", "7 min", "7 min", "9 min"]
+}
+
+test "a change that's one minute short has no thread, until it's given that minute" {
+  tab = open_tab("/")
+  tab.click("Route 1 via Clinic")
+  expect tab.count(css(".thread.from-1.to-3")) == 0
+  expect tab.texts(css(".pairings .missed > *")) == ["1", "3", "1 min short"]
+  tab.click("Route 3 departure: more")
+  expect tab.count(css(".thread.from-1.to-3")) == 2
+}
+
+test "a rest that runs past a departure is marked until a link makes up for it" {
+  tab = open_tab("/")
+  tab.click("Route 1 via Clinic")
+  tab.click("Link 1 + 3")
+  expect tab.count(css(".ring.late")) == 1 and tab.count(css(".ring.late.route-1")) == 1
+  tab.click("Link 1 + 2")
+  expect tab.count(css(".ring.late")) == 0
+}
+
+test "only some buses meet an hourly route, and its thread runs from :25 to :32" {
+  tab = open_tab("/")
+  tab.click("Route 1 every 60 minutes")
+  expect tab.texts(css(".pairings .mixed b")) == ["1 of 2 work", "1 of 2 work"]
+
+  // 25 minutes is 150 degrees round a ring of radius 178, and 32 is 192 round one of 138.
+  thread = tab.attribute(css(".thread.from-1.to-2"), "d") else ""
+  expect thread.starts_with("M89.0 154.2") and thread.ends_with("L-28.7 135.0")
+  expect tab.attribute(css(".route-1 .arrival"), "transform") == "translate(89.0 154.2)"
+  expect (tab.attribute(css(".route-1 .rest"), "d") else "").ends_with("L18.6 177.0")
+}
+
+test "a wait that's too long isn't a connection" {
+  tab = open_tab("/")
+  for _ in 0..2 { tab.click("Longest wait: less") }
+  expect tab.texts(css(".pairings .missed b")) == ["9 min wait"]
+  expect tab.count(css(".thread")) == 10
+}
