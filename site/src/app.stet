@@ -1,8 +1,10 @@
 import widgets/toasts
+import widgets/tooltips
 import ./rules/town { Route }
 import ./views/clock_face { ClockFace }
 import ./views/route_card { RouteCard }
 import ./views/scoreboard { Scoreboard }
+import ./views/toolbar { Toolbar }
 import ./views/town_card { TownCard }
 import ./views/town_map { TownMap }
 
@@ -16,6 +18,7 @@ view Page() {
           "You’re the town clerk. Get the buses to meet at the square, without buying more than you need."
         </p>
       </hgroup>
+      <Toolbar/>
     </header>
     <Scoreboard/>
     <main>
@@ -26,5 +29,6 @@ view Page() {
       </div>
     </main>
     <toasts.ToastList/>
+    <tooltips.Tooltips/>
   </div>
 }

@@ -56,6 +56,7 @@ view DetourRoad(detour: Detour) {
   <g
     class="detour route-{detour.route.number} to-{detour.place.name}"
     class.on={@is_on}
+    role="presentation"
     on.click={desk.apply([:detour(detour, not @is_on)])}
   >
     <path class="reach" d={path}/>

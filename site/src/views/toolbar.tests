@@ -1,0 +1,64 @@
+import test_tabs { css, open_tab, wait }
+
+with test_tabs
+
+test "changes can be undone and redone, and so can starting over" {
+  tab = open_tab("/")
+  expect tab.is_disabled("Undo") and tab.is_disabled("Start over")
+  tab.click("Route 1 via Clinic")
+  tab.click("Link 1 + 2")
+  tab.click("Undo")
+  expect tab.texts(css(".fleet")) == ["4 buses"] and tab.is_checked("Link None")
+  tab.click("Redo")
+  tab.click("Start over")
+  expect not tab.is_checked("Route 1 via Clinic")
+  tab.click("Undo")
+  expect tab.is_checked("Route 1 via Clinic") and tab.is_checked("Link 1 + 2")
+}
+
+test "the plan outlasts a reload, and a damaged one gives way to the first plan" {
+  tab = open_tab("/")
+  tab.click("Route 1 via Clinic")
+  tab.reload()
+  expect tab.texts(css(".news")) == ["This plan needs 4 buses."]
+  tab.store(:local, "plan", `{"changing_time":-4}`)
+  tab.reload()
+  expect tab.texts(css(".fleet")) == ["3 buses"] and tab.value("Changing time") == "3"
+}
+
+test "the page goes on working when nothing can be saved" {
+  tab = open_tab("/")
+  tab.set_storage_full(true)
+  tab.click("Route 1 via Clinic")
+  tab.click("Route 2 via Clinic")
+  expect tab.texts(css(".fleet")) == ["5 buses"]
+}
+
+test "two tabs work on one plan, and neither can undo the other's change" {
+  (first, second) = (open_tab("/"), open_tab("/"))
+  first.click("Route 1 via Clinic")
+  second.click("Route 2 via School")
+  wait(1s)
+  expect first.is_checked("Route 2 via School") and second.is_checked("Route 1 via Clinic")
+  expect first.is_disabled("Undo")
+}
+
+test "a link opens the plan for a friend, whose later changes outlast a reload" {
+  tab = open_tab("/")
+  tab.click("Route 1 via Clinic")
+  tab.click("Copy link")
+  link = tab.copied() else ""
+  friend = open_tab("/#" + (link.cut('#').1 else ""), browser: "phone")
+  expect friend.is_checked("Route 1 via Clinic") and not friend.is_disabled("Undo")
+  friend.click("Link All")
+  friend.reload()
+  expect friend.is_checked("Link All")
+}
+
+test "a link that was cut short leaves the plan alone" {
+  tab = open_tab("/")
+  tab.click("Route 1 via Clinic")
+  tab.visit("/#%7B%22services")
+  expect tab.is_checked("Route 1 via Clinic")
+  expect tab.is_visible("That link has no plan that can be read, so yours is unchanged.")
+}
