@@ -9,7 +9,7 @@ import ./views/town_card { TownCard }
 import ./views/town_map { TownMap }
 
 view Page() {
-  <div class="page">
+  <div class="page" on.keydown.escape={clock_face.cancel_turn()}>
     <header class="masthead">
       <img src="/icon.svg" alt=""/>
       <hgroup>

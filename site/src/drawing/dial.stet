@@ -16,6 +16,13 @@ pub fn point(minute: F64, radius: F64) -> Point {
   Point { x: radius * angle.sin(), y: -radius * angle.cos() }
 }
 
+// The whole minute that a hand would show if it pointed this way from the middle.
+pub fn minute_toward(x: F64, y: F64) -> Int {
+  (x.atan2(-y) / radians_a_minute).round().to_int_clamped(-30, 30).floor_mod(60)
+}
+
+expect minute_toward(0.0, -1.0) == 0 and minute_toward(-1.0, 0.0) == 45
+
 pub fn on_ring(route: Route, minute: Int) -> Point { point(F64(minute % 60), ring_radius(route)) }
 
 // A curve that runs clockwise with the minutes, and eases from one ring to another.

@@ -8,10 +8,16 @@ import ../rules/transfers { hourly_transfers }
 live saved = storage.slot("plan", Plan {}, on.outside_change: forget_history())
 var history = undo.History<Plan>.new()
 
-// The plan as it was before the latest change, if there has been one since the page opened.
-pub var previous: Plan? = none
+var last_saved: Plan? = none
 
-pub live plan = @saved.value
+// A change that shows while something is being dragged, and isn't saved until it's let go.
+var draft: Change? = none
+
+pub live plan = if @draft is some(change) { @saved.value.after([change]) } else { @saved.value }
+
+// The plan as it was before the latest change, if there has been one since the page opened.
+pub live previous: Plan? = if @plan != @saved.value { @saved.value } else { @last_saved }
+
 pub live roster = Roster(@plan)
 pub live transfers = hourly_transfers(@roster)
 pub live can_undo = @history.can_undo()
@@ -29,6 +35,12 @@ pub fn adopt(next: Plan) {
   save(next)
 }
 
+pub fn preview(change: Change?) { @draft = change }
+
+pub fn keep_preview() {
+  if @draft.take() is some(change) { apply([change]) }
+}
+
 pub fn step_back() {
   var next = copy @saved.value
   if @history.undo(edit next) { save(next) }
@@ -40,12 +52,12 @@ pub fn step_forward() {
 }
 
 fn save(next: Plan) {
-  @previous = @saved.value
+  @last_saved = @saved.value
   @saved.set(next)
 }
 
 // Otherwise Undo would erase what was done in another tab.
 fn forget_history() {
   @history.clear()
-  @previous = none
+  @last_saved = none
 }

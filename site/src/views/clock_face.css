@@ -16,6 +16,8 @@ text { text-anchor: middle; dominant-baseline: central; pointer-events: none; }
 .thread.dimmed { opacity: 0.1; }
 
 .arrival circle { fill: var(--panel); stroke: var(--route); stroke-width: 3.5; }
+.departure { cursor: grab; }
+.departure:active { cursor: grabbing; }
 .departure circle { fill: var(--route); stroke: var(--panel); stroke-width: 2; }
 .departure text { fill: var(--panel); font-size: 15px; font-weight: 700; }
 
@@ -27,7 +29,7 @@ li { display: flex; align-items: center; gap: 3px; margin: 0; }
 .arrives::before { border: 2px solid; border-radius: 50%; }
 .leaves::before { border-radius: 50%; background: currentColor; }
 .key .rests::before { background: currentColor; opacity: 0.4; }
-.key .late::before { background: var(--bad); }
+.key .late::before { background: var(--bad); opacity: 1; }
 .key .connects::before { height: 2px; background: var(--good); }
 
 .pairings { display: grid; grid-template: auto auto / repeat(3, 1fr); grid-auto-flow: column; gap: 4px; }

@@ -2,6 +2,7 @@
 import icons { Icon }
 import ../drawing/dial
 import ../rules/pairings { Pairing }
+import ../rules/settings { Setting }
 import ../rules/town { Route }
 import ../rules/transfers { typical_hour }
 import ../rules/words
@@ -11,14 +12,49 @@ import ./marks { RouteMark }
 // The pairing whose threads stand out, because the pointer is on it.
 var spotlight: Pairing? = none
 
+data Grip { route: Route, pointer: Int }
+
+// The ring that's being turned, and the pointer that has hold of it.
+var grip: Grip? = none
+
+fn take_hold(route: Route, event: PointerEvent) {
+  if @grip is none and event.button == 0 { @grip = Grip { route, pointer: event.id } }
+}
+
+fn turn(event: PointerEvent) {
+  held = @grip else return
+  if held.pointer != event.id { return }
+  minute = dial.minute_toward(event.x - event.width / 2.0, event.y - event.height / 2.0)
+  desk.preview(
+    Setting.leaves_at(held.route).change_to(minute % desk.plan.service(held.route).headway)
+  )
+}
+
+fn let_go(event: PointerEvent) {
+  if @grip?.pointer != event.id { return }
+  @grip = none
+  desk.keep_preview()
+}
+
+pub fn cancel_turn() {
+  @grip = none
+  desk.preview(none)
+}
+
 pub view ClockFace() {
   <section class="panel clock-face">
-    <header><h2>"An hour at the square"</h2></header>
+    <header>
+      <h2>"An hour at the square"</h2>
+      <p class="hint">"Drag a departure to move it."</p>
+    </header>
     <svg
       class="dial"
       viewBox="-240 -240 480 480"
       role="img"
       aria-label="Arrivals, departures and connections round the clock"
+      on.pointermove={turn(event)}
+      on.pointerup={let_go(event)}
+      on.pointercancel={cancel_turn()}
     >
       <Rim/>
       for route in Route.all { <Ring route={route}/> }
@@ -81,6 +117,8 @@ view Threads() {
   }
 }
 
+// Browsers ignore `touch-action` on a part of an SVG, so a departure stops the scroll itself. The
+// rest of the clock still scrolls the page.
 view Markers(route: Route) {
   live trips = desk.roster.trips.filter(it => it.route == route and it.leaves / 60 == typical_hour)
 
@@ -92,7 +130,13 @@ view Markers(route: Route) {
       </g>
     }
     for i, trip in @trips key i {
-      <g class="departure" transform="translate({dial.on_ring(route, trip.leaves).pair()})">
+      <g
+        class="departure"
+        on.pointerdown={take_hold(route, event)}
+        on.pointermove={}
+        on.touchstart.prevent={}
+        transform="translate({dial.on_ring(route, trip.leaves).pair()})"
+      >
         <circle r="15"/>
         <text>{(trip.leaves % 60).zero_pad(2)}</text>
       </g>

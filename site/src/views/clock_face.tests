@@ -46,3 +46,41 @@ test "a wait that's too long isn't a connection" {
   expect tab.texts(css(".pairings .missed b")) == ["9 min wait"]
   expect tab.count(css(".thread")) == 10
 }
+
+// Takes route 2's :02 round to a quarter past, by way of half past.
+fn start_turning(tab: test_tabs.BrowserTab) {
+  tab.hover(css(".route-2 .departure", text: "02"))
+  tab.pointer_down()
+  tab.point_at(css(".dial"), 0.0, 140.0)
+  tab.point_at(css(".dial"), 140.0, 0.0)
+  expect tab.texts(css(".route-2 .departure")) == ["15", "45"]
+}
+
+test "a departure follows a drag, which is one step to undo" {
+  tab = open_tab("/")
+  start_turning(tab)
+  tab.pointer_up()
+  tab.point_at(css(".dial"), 20.0, 20.0)
+  expect tab.value("Route 2 departure") == "15"
+  tab.click("Undo")
+  expect tab.value("Route 2 departure") == "2" and tab.is_disabled("Undo")
+}
+
+test "Escape calls off a drag" {
+  tab = open_tab("/")
+  start_turning(tab)
+  tab.press("escape")
+  tab.pointer_up()
+  expect tab.value("Route 2 departure") == "2" and tab.is_disabled("Undo")
+}
+
+test "a finger can drag a departure too" {
+  tab = test_tabs.open_blank_tab()
+  tab.add_touch_screen()
+  tab.visit("/")
+  tab.finger_down(css(".dial"), 29.0, -135.0)
+  tab.finger_move(css(".dial"), 0.0, 140.0)
+  tab.finger_move(css(".dial"), 140.0, 0.0)
+  tab.finger_up()
+  expect tab.value("Route 2 departure") == "15"
+}
