@@ -11,6 +11,8 @@
   --rule: light-dark(#ddd5c3, #3a424e);
   --ink: light-dark(#1d2530, #edeae2);
   --faint: light-dark(#666257, #a8adb5);
+  --bus: #ffcf5c;
+  --bus-ink: #1d2530;
   --good: light-dark(#17753f, #62d394);
   --bad: light-dark(#c0272d, #ff8a85);
 }

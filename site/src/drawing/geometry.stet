@@ -28,3 +28,17 @@ pub fn rounded_path(points: [Point]) -> Text {
 
 expect rounded_path([at(0, 0), at(20, 0), at(20, 90)])
   == "M0.0 0.0L10.0 0.0Q20.0 0.0 20.0 10.0L20.0 90.0"
+
+// The point that's `share` of the way along a line, from 0 to 1.
+pub fn along(points: [Point], share: F64) -> Point {
+  lengths = List.filled_by(points.size - 1, i => points[i].distance_to(points[i + 1]))
+  var left = lengths.sum() * share
+  for i, length in lengths {
+    if left < length { return points[i].toward(points[i + 1], left) }
+    left -= length
+  }
+
+  points[points.size - 1]
+}
+
+expect along([at(0, 0), at(20, 0), at(20, 80)], 0.6) == at(20, 40)

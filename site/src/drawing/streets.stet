@@ -1,7 +1,7 @@
 // Where everything is on the route diagram, which isn't to scale.
 import ../rules/town { Detour, Place, Stop }
 import ../rules/trips { Call, Halt }
-import ./geometry { Point, at }
+import ./geometry { Point, along, at }
 
 pub const square = at(320, 255)
 
@@ -103,4 +103,29 @@ pub fn way_through(halts: [Halt]) -> List<Point> {
 
 pub fn detour_way(detour: Detour) -> List<Point> {
   way_through([:stop(detour.after), :detour(detour), :stop(detour.before())])
+}
+
+// Where a bus is, so many minutes after it left the square.
+pub fn bus_point(calls: [Call], minutes: F64) -> Point {
+  for i in 1..calls.size {
+    (from, to) = (calls[i - 1], calls[i])
+    if minutes < F64(to.minute) {
+      share = (minutes - F64(from.minute)) / F64(to.minute - from.minute)
+      return along(way_through([from.halt, to.halt]), share)
+    }
+  }
+
+  square
+}
+
+// Each bus has a bay of its own in the square. A large fleet parks in two rows, at a smaller size.
+pub data Bay { point: Point, scale: F64 }
+
+pub fn bay(bus: Int, fleet: Int) -> Bay {
+  rows = if fleet > 5 { 2 } else { 1 }
+  columns = fleet.ceil_div(rows)
+  spacing = min(34.0, 108.0 / F64(columns))
+  x = square.x + (F64(bus % columns) - F64(columns - 1) / 2.0) * spacing
+  y = square.y + 11.0 + (F64(bus / columns) - F64(rows - 1) / 2.0) * 20.0
+  Bay { point: Point { x, y }, scale: min(spacing / 34.0, 1.4 / F64(rows)) }
 }

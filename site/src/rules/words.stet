@@ -4,6 +4,9 @@ pub fn time_of_day(minute: Int) -> Text { "{(minute / 60).zero_pad(2)}{past_the_
 
 pub fn past_the_hour(minute: Int) -> Text { ":{(minute % 60).zero_pad(2)}" }
 
+// Buses go by letters, so that nobody takes one for a route.
+pub fn letter(bus: Int) -> Text { "{Char(u8(Int('A') + bus))}" }
+
 pub fn buses(count: Int) -> Text { count.with_noun("bus", "buses") }
 
 pub fn minutes(count: Int) -> Text { count.with_noun("minute", "minutes") }

@@ -8,6 +8,9 @@ text { text-anchor: middle; dominant-baseline: central; pointer-events: none; }
 .tick.fifth { stroke: var(--ink); stroke-width: 2.5; }
 .numeral { fill: var(--ink); font-size: 16px; font-weight: 600; }
 
+.hand, .hub { fill: var(--ink); }
+.time { fill: var(--panel); font-size: 23px; font-weight: 700; }
+
 .track { stroke: var(--route); stroke-width: 22; stroke-opacity: 0.15; }
 .rest { stroke: var(--route); stroke-width: 22; stroke-opacity: 0.35; }
 .late .rest { stroke: var(--bad); stroke-opacity: 1; }

@@ -7,6 +7,7 @@ import ../rules/town { Route }
 import ../rules/transfers { typical_hour }
 import ../rules/words
 import ../state/desk
+import ../state/playback
 import ./marks { RouteMark }
 
 // The pairing whose threads stand out, because the pointer is on it.
@@ -58,6 +59,7 @@ pub view ClockFace() {
     >
       <Rim/>
       for route in Route.all { <Ring route={route}/> }
+      <Hand/>
       <Threads/>
       for route in Route.all { <Markers route={route}/> }
     </svg>
@@ -91,6 +93,16 @@ view Rim() {
       </text>
     }
   }
+}
+
+view Hand() {
+  <path
+    class="hand"
+    d="M-4 0 0-196 4 0z"
+    transform="rotate({(playback.now.floor_mod(60.0) * 6.0).to_fixed(1)})"
+  />
+  <circle class="hub" r="42"/>
+  <text class="time">{words.time_of_day(playback.minute)}</text>
 }
 
 view Ring(route: Route) {

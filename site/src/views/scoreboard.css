@@ -1,10 +1,9 @@
 /* It's dark in both themes, like the blind on the front of a bus. */
 .scoreboard {
   --blind: #1d2530;
-  --amber: #ffcf5c;
   --red: #ff8a85;
   --green: #62d394;
-  --lit: var(--amber);
+  --lit: var(--bus);
   position: sticky;
   top: 6px;
   z-index: 20;
@@ -27,7 +26,7 @@
 .fleet b { font-size: 3rem; line-height: 1; }
 
 .depot { display: flex; flex: none; flex-wrap: wrap; gap: 4px; width: 246px; }
-.coach { width: 46px; fill: var(--amber); }
+.coach { width: 46px; fill: var(--bus); }
 .crowded .coach { width: 27px; }
 .coach .glass { fill: var(--blind); }
 .coach circle { stroke: var(--blind); stroke-width: 2; }

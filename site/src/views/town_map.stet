@@ -5,6 +5,7 @@ import ../drawing/streets
 import ../rules/town { Detour, Place, Route }
 import ../rules/trips { calls_of }
 import ../state/desk
+import ./traffic { MovingBus, PlaybackBar }
 
 pub view TownMap() {
   <section class="panel town-map">
@@ -27,7 +28,9 @@ pub view TownMap() {
         <rect x="-58" y="-36" width="116" height="72" rx="14"/>
         <text y="-21">"The Square"</text>
       </g>
+      for bus in 0..desk.roster.fleet() { <MovingBus bus={bus}/> }
     </svg>
+    <PlaybackBar/>
   </section>
 }
 

@@ -1,0 +1,38 @@
+import test_tabs { css, open_tab, wait }
+
+with test_tabs
+
+test "the buses are where the timetable says" {
+  tab = open_tab("/")
+  tab.click("Route 1 via Clinic")
+  tab.type("Time of day", "{7 * 60 + 7}")
+  expect tab.attribute(css(".bus.route-1"), "transform") == "translate(286.0 100.0)"
+
+  // At 07:31, A is resting, D has had to take its next trip, and C leaves in a minute.
+  tab.type("Time of day", "{7 * 60 + 31}")
+  expect tab.texts(css(".bus.parked")) == ["A", "C"] and tab.texts(css(".bus.route-1")) == ["D"]
+  expect tab.attribute(css(".hand"), "transform") == "rotate(186.0)"
+}
+
+test "the day runs, pauses, stops at the last arrival, and runs again from the start" {
+  tab = open_tab("/")
+  tab.set_frame_rate(10)
+  tab.click("Run the day")
+  wait(2.25s)
+  tab.click("Pause")
+  wait(1s)
+  expect tab.texts(css(".playback b")) == ["07:18"]
+
+  tab.type("Time of day", "{18 * 60 + 54}")
+  tab.click("Run the day")
+  wait(1s)
+  expect tab.texts(css(".playback b")) == ["18:55"] and tab.count(css(".bus.parked")) == 3
+  tab.click("Run the day")
+  expect tab.texts(css(".playback b")) == ["07:00"]
+}
+
+test "a later start takes the time of day with it" {
+  tab = open_tab("/")
+  tab.click("First hour: more")
+  expect tab.texts(css(".playback b")) == ["08:00"]
+}
