@@ -2,6 +2,7 @@ import widgets/toasts
 import widgets/tooltips
 import ./rules/town { Route }
 import ./views/clock_face { ClockFace }
+import ./views/day_chart { DayChart }
 import ./views/route_card { RouteCard }
 import ./views/scoreboard { Scoreboard }
 import ./views/toolbar { Toolbar }
@@ -27,6 +28,7 @@ view Page() {
         for route in Route.all { <RouteCard route={route}/> }
         <TownCard/>
       </div>
+      <DayChart/>
     </main>
     <toasts.ToastList/>
     <tooltips.Tooltips/>

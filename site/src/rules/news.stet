@@ -1,5 +1,5 @@
 // Says in words how two plans differ, and what the difference costs.
-import ./plan { Change, Plan }
+import ./plan { Change, Plan, pool_of }
 import ./roster { Roster }
 import ./town { Detour, Route }
 import ./words
@@ -64,4 +64,28 @@ pub fn headline(before: Plan, after: Plan) -> Text {
 fn extra_minutes(before: Plan, after: Plan) -> Int {
   if not changes_between(before, after).all(it => it is :detour(_, _) | :rest(_, _)) { return 0 }
   Route.all.sum(route => after.cycle_minutes(route) - before.cycle_minutes(route))
+}
+
+// Why the plan can't do with fewer buses, in a sentence for each pool of them.
+pub fn reasons_for_fleet(roster: Roster) -> List<Text> {
+  var reasons = List<Text>()
+  for pool in Route.all {
+    routes = Route.all.filter(route => pool_of(roster.plan.links, route) == pool)
+    pinch = roster.pinch.filter(at => routes.has(roster.trips[at].route))
+    moment = words.time_of_day(pinch.map(at => roster.trips[at].leaves).max() else continue)
+    numbers = words.listed(routes.map(route => "{route.number}"))
+    subject = if routes.size == 1 { "Route {numbers} needs" } else { "Routes {numbers} need" }
+    if pinch.size == 1 {
+      reasons.push("{subject} 1 bus.")
+      continue
+    }
+
+    busy = words.listed(pinch[..pinch.size - 1].map(at => words.letter(roster.bus_of[at])))
+    verb = if pinch.size == 2 { "is" } else { "are" }
+    reasons.push(
+      "{subject} {pinch.size} buses, as {busy} {verb} out or resting when the {moment} is due."
+    )
+  }
+
+  reasons
 }

@@ -37,3 +37,13 @@ test "every bus has work to do" (plan: Plan) {
 test "a route on its own needs a bus for each departure in its cycle" (plan: Plan, route: Route) {
   expect Roster(plan.after([:links(:separate)])).pool_size(route) == plan.buses_alone(route)
 }
+
+test "a pool's other buses are all busy when its last one is called out" (
+  plan: Plan,
+  route: Route,
+) {
+  roster = Roster(plan)
+  pinch = roster.pinch.map(at => roster.trips[at]).filter(it => plan.links.joins(route, it.route))
+  moment = pinch[pinch.size - 1].leaves
+  for trip in pinch { expect trip.leaves <= moment < trip.rested(plan) }
+}

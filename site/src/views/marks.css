@@ -24,3 +24,15 @@
 
 .costs { background: color-mix(in srgb, var(--bad) 14%, var(--panel)); color: var(--bad); }
 .saves { background: var(--good); color: var(--panel); }
+
+.bus-mark {
+  display: inline-block;
+  width: 2em;
+  border: 1.5px solid var(--bus-ink);
+  border-radius: 5px;
+  background: var(--bus);
+  color: var(--bus-ink);
+  font-weight: 800;
+  line-height: 1.3;
+  text-align: center;
+}

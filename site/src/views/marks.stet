@@ -14,3 +14,5 @@ pub view Price(buses: Int) {
     <span class="price saves">"−{words.buses(-buses)}"</span>
   }
 }
+
+pub view BusMark(bus: Int) { <span class="bus-mark">{words.letter(bus)}</span> }

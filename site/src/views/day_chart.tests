@@ -1,0 +1,29 @@
+import test_tabs { css, open_tab }
+
+with test_tabs
+
+test "the extra bus halves the work of the first, and the chart says why it's needed" {
+  tab = open_tab("/")
+  tab.click("Route 1 via Clinic")
+  expect tab.texts(css(".workload")) == [
+    "12 trips, 5 h 36 min driving",
+    "24 trips, 9 h 12 min driving",
+    "24 trips, 8 h 24 min driving",
+    "12 trips, 5 h 36 min driving",
+  ]
+  expect tab.texts(css(".reasons")) == [
+    "Route 1 needs 2 buses, as A is out or resting when the 07:30 is due. "
+      + "Route 2 needs 1 bus. Route 3 needs 1 bus.",
+  ]
+
+  // The chart runs for the 722 minutes to 19:02, and D's first trip takes 28 of them from 07:30.
+  expect tab.attribute(css(".bus-3 .trip:first-child"), "style") == "left: 4.155%; width: 3.878%;"
+}
+
+test "a linked bus goes from route to route" {
+  tab = open_tab("/")
+  tab.click("Route 1 via Clinic")
+  tab.click("Link 1 + 2")
+  expect tab.texts(css(".bus-0 .trip")).join("") == "12".repeat(12)
+  expect tab.count(css(".trip")) == 72
+}
