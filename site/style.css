@@ -52,3 +52,7 @@ h1, h2, h3, p, figure { margin: 0; }
 }
 
 .hint { color: var(--faint); font-size: 0.8rem; }
+
+@media print {
+  body { background: none; }
+}

@@ -9,12 +9,20 @@
 main, main > div { display: grid; grid-template-columns: minmax(0, 1fr); gap: 12px; }
 .stage { grid-template-columns: minmax(0, 11fr) minmax(0, 10fr) calc(25% - 9px); }
 .settings { grid-template-columns: repeat(4, minmax(0, 1fr)); }
+.paperwork { grid-template-columns: minmax(0, 9fr) minmax(0, 5fr); }
 
 @media (max-width: 1250px) {
+  .paperwork { grid-template-columns: minmax(0, 1fr); }
   .stage, .settings { grid-template-columns: repeat(2, minmax(0, 1fr)); }
 }
 
 @media (max-width: 720px) {
   .page { padding-inline: 10px; }
   .stage, .settings { grid-template-columns: minmax(0, 1fr); }
+}
+
+@media print {
+  .page { padding: 0; }
+  .masthead, main > div { display: none; }
+  main, main > .paperwork { display: block; }
 }

@@ -3,6 +3,7 @@ import widgets/tooltips
 import ./rules/town { Route }
 import ./views/clock_face { ClockFace }
 import ./views/day_chart { DayChart }
+import ./views/paperwork { BusDays, Timetables }
 import ./views/route_card { RouteCard }
 import ./views/scoreboard { Scoreboard }
 import ./views/toolbar { Toolbar }
@@ -28,7 +29,8 @@ view Page() {
         for route in Route.all { <RouteCard route={route}/> }
         <TownCard/>
       </div>
-      <DayChart/>
+      <div class="day"><DayChart/></div>
+      <div class="paperwork"><Timetables/><BusDays/></div>
     </main>
     <toasts.ToastList/>
     <tooltips.Tooltips/>

@@ -1,4 +1,4 @@
-import test_tabs { css, open_tab }
+import test_tabs { css, open_tab, wait }
 
 with test_tabs
 
@@ -42,8 +42,12 @@ test "a rest stops at 0, but a departure goes round the clock" {
 
 test "an entry that isn't a whole number in range is turned down" {
   tab = open_tab("/")
-  tab.type("Route 1 rest", each("", "2.5", "16", "-1", "soon"))
-  tab.press("enter")
-  expect tab.value("Route 1 rest") == "4"
-  expect tab.is_visible("Route 1 rest has to be a whole number from 0 to 15.")
+  for entry in ["", "2.5", "16", "-1", "soon"] {
+    tab.type("Route 1 rest", entry)
+    tab.press("enter")
+    expect tab.value("Route 1 rest") == "4"
+    expect tab.has_text(css(".toast"), "Route 1 rest has to be a whole number from 0 to 15.")
+    wait(10s)
+    expect tab.count(css(".toast")) == 0
+  }
 }

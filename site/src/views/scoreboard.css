@@ -72,3 +72,7 @@ dd { margin: 0; color: #fff; font-size: 1.25rem; font-weight: 700; line-height: 
   dl { max-width: 84px; }
   dt { font-size: 0.68rem; line-height: 1.15; }
 }
+
+@media print {
+  .scoreboard { display: none; }
+}

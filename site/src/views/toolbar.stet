@@ -29,5 +29,6 @@ pub view Toolbar() {
     <button class="ghost" on.click={sharing.copy_link()}>
       <Icon name={icons.link}/>"Copy link"
     </button>
+    <button on.click={Window.print()}><Icon name={icons.printer}/>"Print"</button>
   </div>
 }

@@ -1,0 +1,28 @@
+header :global([role="tablist"]) { flex-wrap: wrap; gap: 0 12px; }
+.panel :global([role="tabpanel"]) { margin: 0; padding: 0; }
+
+.sheet h3 { color: var(--route, var(--ink)); font-size: 1rem; }
+.sheet p { margin-bottom: 8px; }
+
+/* A long table is given wide columns of a fixed size, but these only need room for their headings. */
+.times :global(table) { width: 100% !important; min-width: 0 !important; table-layout: auto; }
+.times :global(:is(col, th)) { width: auto !important; }
+
+.times :global(:is(th, td)) { max-width: none; height: auto; padding: 5px 8px; font-size: 0.82rem; }
+.times :global(tbody tr:nth-child(even)) { --row-background: color-mix(in srgb, var(--route, var(--faint)) 7%, var(--panel)); }
+.timetables .times :global(td:is(:nth-child(2), :nth-last-child(3))) { font-weight: 700; }
+.timetables .times :global(td:nth-last-child(-n + 2)) { font-style: italic; }
+
+@media screen {
+  .sheet:not(.chosen) { display: none; }
+  .times { max-height: 430px; }
+}
+
+@media print {
+  .panel { display: block; padding: 0; border: 0; background: none; }
+  .panel > header { display: none; }
+  .sheet { break-after: page; }
+  .bus-days .sheet:last-child { break-after: auto; }
+  .sheet h3 { font-size: 18pt; }
+  .times :global(:is(th, td)) { padding: 3pt 4pt; font-size: 9pt; }
+}
