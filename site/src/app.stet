@@ -5,6 +5,7 @@ import ./views/clock_face { ClockFace }
 import ./views/day_chart { DayChart }
 import ./views/paperwork { BusDays, Timetables }
 import ./views/route_card { RouteCard }
+import ./views/scheduler { Scheduler }
 import ./views/scoreboard { Scoreboard }
 import ./views/toolbar { Toolbar }
 import ./views/town_card { TownCard }
@@ -24,7 +25,7 @@ view Page() {
     </header>
     <Scoreboard/>
     <main>
-      <div class="stage"><TownMap/><ClockFace/></div>
+      <div class="stage"><TownMap/><ClockFace/><div class="advisers"><Scheduler/></div></div>
       <div class="settings">
         for route in Route.all { <RouteCard route={route}/> }
         <TownCard/>

@@ -38,7 +38,7 @@ pub view Scoreboard() {
     </div>
     <dl>
       <div class.short={@made < desk.transfers.size}>
-        <dt>"changes an hour work"</dt>
+        <dt>"hourly connections"</dt>
         <dd>"{@made} of {desk.transfers.size}"</dd>
       </div>
       <div>
