@@ -9,6 +9,7 @@
 main, main > div { display: grid; grid-template-columns: minmax(0, 1fr); gap: 12px; }
 .stage { grid-template-columns: minmax(0, 11fr) minmax(0, 10fr) calc(25% - 9px); }
 .settings { grid-template-columns: repeat(4, minmax(0, 1fr)); }
+.advisers { display: grid; grid-template-rows: 1fr auto; gap: 12px; }
 .paperwork { grid-template-columns: minmax(0, 9fr) minmax(0, 5fr); }
 
 @media (max-width: 1250px) {

@@ -4,6 +4,7 @@ import ./rules/town { Route }
 import ./views/clock_face { ClockFace }
 import ./views/day_chart { DayChart }
 import ./views/paperwork { BusDays, Timetables }
+import ./views/requests { Requests }
 import ./views/route_card { RouteCard }
 import ./views/scheduler { Scheduler }
 import ./views/scoreboard { Scoreboard }
@@ -25,7 +26,9 @@ view Page() {
     </header>
     <Scoreboard/>
     <main>
-      <div class="stage"><TownMap/><ClockFace/><div class="advisers"><Scheduler/></div></div>
+      <div class="stage">
+        <TownMap/><ClockFace/><div class="advisers"><Requests/><Scheduler/></div>
+      </div>
       <div class="settings">
         for route in Route.all { <RouteCard route={route}/> }
         <TownCard/>

@@ -1,0 +1,52 @@
+// The council's requests. One that has been met keeps its stamp when the plan moves on.
+import icons { Icon }
+import storage
+import widgets/toasts
+import ../rules/advice
+import ../rules/council { Request }
+import ../state/desk
+
+live stamps = storage.slot("stamps", Set<Request>())
+live score = advice.score_of(desk.plan)
+live met_now = Request.all.filter(request => request.is_met(desk.plan, @score))
+
+task award_stamps {
+  restart on @met_now
+
+  for request in @met_now.filter(it => not @stamps.value.has(it)) {
+    @stamps.change(it => _ = it.add(request))
+    toasts.show("The council approves: {request.title}.", kind: :success)
+  }
+}
+
+pub view Requests() {
+  <section class="panel requests">
+    <header>
+      <h2>"The council asks"</h2>
+      <p class="hint tally">"{@stamps.value.size} of {Request.all.size} approved"</p>
+    </header>
+    <div>
+      for request in Request.all { <Letter request={request}/> }
+    </div>
+  </section>
+}
+
+view Letter(request: Request) {
+  <details name="request" class={request.name} open={request == :school}>
+    <summary>
+      <span>{request.title}</span>
+      if @stamps.value.has(request) { <span class="stamp">"Approved"</span> }
+    </summary>
+    <ul>
+      for i, condition in request.conditions(desk.plan, @score) key i {
+        <li class.met={condition.is_met}>
+          <Icon name={if condition.is_met { icons.circle_check } else { icons.circle_dashed }}/>
+          <span class="sr-only">
+            if condition.is_met { "Met: " } else { "Not yet: " }
+          </span>
+          {condition.text}
+        </li>
+      }
+    </ul>
+  </details>
+}

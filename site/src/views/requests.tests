@@ -1,0 +1,22 @@
+import test_tabs { css, open_tab }
+
+with test_tabs
+
+test "a request that's met keeps its stamp" {
+  tab = open_tab("/")
+  expect tab.texts(css(".tally")) == ["0 of 5 approved"]
+  tab.click("Route 2 via School")
+  expect tab.is_visible("The council approves: The school run.")
+  tab.click("Start over")
+  tab.reload()
+  expect tab.texts(css(".tally")) == ["1 of 5 approved"] and tab.count(css(".school .stamp")) == 1
+}
+
+test "the council won't have a rest cut short" {
+  tab = open_tab("/")
+  tab.click("Route 1 rest: less")
+  tab.click("Route 2 via School")
+  expect tab.count(css(".stamp")) == 0
+  expect tab.texts(css(".school li:not(.met)"))
+    == ["Not yet: Rest 4 min, 3 to change, wait 10 at most"]
+}
