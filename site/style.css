@@ -3,6 +3,7 @@
 @palette { color: #1f6f5c; gray: warm; buttons: ink }
 
 :root {
+  scroll-padding-top: 100px;
   --font-size: 14px;
   --radius: 8px;
   --page: light-dark(#f4efe4, #14171c);

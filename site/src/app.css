@@ -12,14 +12,20 @@ main, main > div { display: grid; grid-template-columns: minmax(0, 1fr); gap: 12
 .advisers { display: grid; grid-template-rows: 1fr auto; gap: 12px; }
 .paperwork { grid-template-columns: minmax(0, 9fr) minmax(0, 5fr); }
 
-@media (max-width: 1250px) {
+@media screen and (max-width: 1250px) {
   .paperwork { grid-template-columns: minmax(0, 1fr); }
-  .stage, .settings { grid-template-columns: repeat(2, minmax(0, 1fr)); }
+  main, .settings, .advisers { grid-template: none / repeat(2, minmax(0, 1fr)); }
+  main > div, .advisers { grid-column: 1 / -1; }
+
+  /* The settings stay next to the drawings that they change, and the advisers move below them. */
+  .stage { display: contents; }
+  .advisers { align-items: start; }
+  .advisers, .day, .paperwork { order: 1; }
 }
 
-@media (max-width: 720px) {
+@media screen and (max-width: 720px) {
   .page { padding-inline: 10px; }
-  .stage, .settings { grid-template-columns: minmax(0, 1fr); }
+  main, .settings, .advisers { grid-template-columns: minmax(0, 1fr); }
 }
 
 @media print {

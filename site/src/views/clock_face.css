@@ -1,4 +1,5 @@
-.dial { width: min(100%, 368px); margin: auto; user-select: none; }
+/* It isn't centered vertically, or it would move during a drag whenever the text below it wraps. */
+.dial { width: min(100%, 400px); margin: 0 auto; user-select: none; }
 
 path, .track { fill: none; }
 text { text-anchor: middle; dominant-baseline: central; pointer-events: none; }
@@ -13,7 +14,7 @@ text { text-anchor: middle; dominant-baseline: central; pointer-events: none; }
 
 .track { stroke: var(--route); stroke-width: 22; stroke-opacity: 0.15; }
 .rest { stroke: var(--route); stroke-width: 22; stroke-opacity: 0.35; }
-.late .rest { stroke: var(--bad); stroke-opacity: 1; }
+.late .rest { stroke: var(--bad); stroke-width: 13; stroke-opacity: 1; }
 
 .thread { stroke: var(--good); stroke-width: 2.5; transition: opacity 150ms; }
 .thread.dimmed { opacity: 0.1; }
@@ -27,7 +28,7 @@ text { text-anchor: middle; dominant-baseline: central; pointer-events: none; }
 ul { margin: 0; padding: 0; list-style: none; }
 li { display: flex; align-items: center; gap: 3px; margin: 0; }
 
-.key { display: flex; flex-wrap: wrap; justify-content: center; gap: 0 10px; font-size: 0.72rem; }
+.key { margin-top: auto; display: flex; flex-wrap: wrap; justify-content: center; gap: 0 10px; font-size: 0.72rem; }
 .key li::before { content: ""; width: 10px; height: 10px; }
 .arrives::before { border: 2px solid; border-radius: 50%; }
 .leaves::before { border-radius: 50%; background: currentColor; }
@@ -35,7 +36,7 @@ li { display: flex; align-items: center; gap: 3px; margin: 0; }
 .key .late::before { background: var(--bad); opacity: 1; }
 .key .connects::before { height: 2px; background: var(--good); }
 
-.pairings { display: grid; grid-template: auto auto / repeat(3, 1fr); grid-auto-flow: column; gap: 4px; }
+.pairings { display: grid; grid-template: auto auto / repeat(3, auto); grid-auto-flow: column; gap: 4px; }
 
 .pairings li {
   padding: 3px 6px;
@@ -50,6 +51,10 @@ li { display: flex; align-items: center; gap: 3px; margin: 0; }
 .met { color: var(--good); }
 .missed { color: var(--bad); }
 
-@media (max-width: 500px) {
+@media (min-width: 1251px) {
+  .dial { max-width: 26vw; }
+}
+
+@media (max-width: 1000px) {
   .pairings { grid-template: none / 1fr 1fr; grid-auto-flow: row; }
 }

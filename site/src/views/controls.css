@@ -5,6 +5,8 @@
   gap: 8px;
 }
 
+.stacked { flex-direction: column; align-items: stretch; }
+
 .choices, .stepper {
   display: flex;
   flex: none;
@@ -19,7 +21,7 @@
   align-items: center;
   justify-content: center;
   width: auto;
-  min-width: 46px;
+  min-width: 32px;
   height: 28px;
   min-height: 0;
   padding: 0 4px;
@@ -28,6 +30,7 @@
   cursor: pointer;
 }
 
+.choice { flex: 1; }
 .choice:hover, .stepper button:enabled:hover { background: var(--rule); }
 .choice:has(:checked) { background: var(--route, var(--ink)); color: var(--panel); }
 .choice:has(:focus-visible) { outline: 2px solid var(--ink); outline-offset: 2px; }
@@ -36,7 +39,7 @@
 .stepper button:disabled { opacity: 0.3; cursor: default; }
 
 .stepper input {
-  width: 46px;
+  width: 38px;
   height: 28px;
   min-height: 0;
   padding: 0;

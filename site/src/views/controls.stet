@@ -22,7 +22,7 @@ pub view Choice(group: HtmlName, label: Str, name: Str, is_chosen: Bool, change:
 }
 
 pub view Choices(label: Str, name: Str, children: view()) {
-  <div class="setting">
+  <div class="setting stacked">
     <span>{label}</span>
     <div class="choices" role="radiogroup" aria-label={name}>children()</div>
   </div>

@@ -4,12 +4,13 @@ header :global([role="tablist"]) { flex-wrap: wrap; gap: 0 12px; }
 .sheet h3 { color: var(--route, var(--ink)); font-size: 1rem; }
 .sheet p { margin-bottom: 8px; }
 
+.times { --background: var(--panel); }
+
 /* A long table is given wide columns of a fixed size, but these only need room for their headings. */
 .times :global(table) { width: 100% !important; min-width: 0 !important; table-layout: auto; }
 .times :global(:is(col, th)) { width: auto !important; }
 
 .times :global(:is(th, td)) { max-width: none; height: auto; padding: 5px 8px; font-size: 0.82rem; }
-.times :global(tbody tr:nth-child(even)) { --row-background: color-mix(in srgb, var(--route, var(--faint)) 7%, var(--panel)); }
 .timetables .times :global(td:is(:nth-child(2), :nth-last-child(3))) { font-weight: 700; }
 .timetables .times :global(td:nth-last-child(-n + 2)) { font-style: italic; }
 

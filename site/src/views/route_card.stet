@@ -17,8 +17,10 @@ pub view RouteCard(route: Route) {
       <h2><RouteMark route={route}/>" {route.title}"</h2>
       <p class="pool">
         <b>{words.buses(desk.roster.pool_size(route))}</b>
-        if not @partners.is_empty() {
-          " shared with {words.listed(@partners.map(it => "{it.number}"))}"
+        match @partners {
+          [] => {}
+          [partner] => " shared with {partner.number}"
+          else => " shared by all"
         }
       </p>
     </header>
@@ -26,7 +28,7 @@ pub view RouteCard(route: Route) {
     <div>
       for detour in route.detours() { <DetourSwitch detour={detour}/> }
     </div>
-    <Choices label="Every" name="{name} frequency">
+    <Choices label="Minutes between buses" name="{name} frequency">
       for headway in headways {
         <Choice
           group="headway-{route.number}"
@@ -86,7 +88,7 @@ view CycleBar(route: Route, is_linked: Bool) {
     <figcaption class="hint">
       "{desk.plan.driving_minutes(route)} driving + {service.rest} rest = " <b>"{cycle} min"</b>
       if is_linked {
-        ", {words.buses(alone)} if alone"
+        ", {words.buses(alone)} alone"
       } else {
         ", {alone * service.headway - cycle} to spare"
       }

@@ -6,7 +6,7 @@ import ./controls { Choice, Choices, Stepper }
 pub view TownCard() {
   <section class="panel">
     <h2>"At the square"</h2>
-    <Choices label="Link" name="Linked routes">
+    <Choices label="Link routes" name="Linked routes">
       for links in Links.all {
         <Choice
           group="links"
