@@ -47,6 +47,14 @@ test "a wait that's too long isn't a connection" {
   expect tab.count(css(".thread")) == 10
 }
 
+test "pointing at a pair of routes picks out their threads" {
+  tab = open_tab("/")
+  tab.hover(css(".pairings li:first-child"))
+  expect tab.count(css(".dimmed")) == 10 and tab.count(css(".dimmed.from-1.to-2")) == 0
+  tab.hover(css("h1"))
+  expect tab.count(css(".dimmed")) == 0
+}
+
 // Takes route 2's :02 round to a quarter past, by way of half past.
 fn start_turning(tab: test_tabs.BrowserTab) {
   tab.hover(css(".route-2 .departure", text: "02"))

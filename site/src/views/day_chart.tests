@@ -18,6 +18,7 @@ test "the extra bus halves the work of the first, and the chart says why it's ne
 
   // The chart runs for the 722 minutes to 19:02, and D's first trip takes 28 of them from 07:30.
   expect tab.attribute(css(".bus-3 .trip:first-child"), "style") == "left: 4.155%; width: 3.878%;"
+  expect tab.attribute(css(".bus-3 .pause:nth-child(2)"), "style") == "left: 8.033%; width: 0.554%;"
 }
 
 test "a linked bus goes from route to route" {

@@ -13,10 +13,13 @@ test "the clinic's price shows before it's switched on, and is what it then cost
   expect tab.texts(css(".route-1 .detour-switch .price")) == ["−1 bus"]
   expect tab.count(css(".route-1 .box")) == 2
   expect tab.attribute(css(".route-1 .detouring"), "style") == "width: 5%;"
+  expect (tab.attribute(css(".route-1 .driving"), "style") else "").starts_with("width: 41.66")
+  expect (tab.attribute(css(".route-1 .resting"), "style") else "").starts_with("width: 6.66")
 }
 
 test "a route that runs more often needs more buses" {
   tab = open_tab("/")
+  expect tab.texts(css(".route-3 .choice .price")) == ["+2 buses", "+1 bus", "+1 bus"]
   tab.click("Route 3 every 10 minutes")
   expect tab.texts(css(".pool")) == ["1 bus", "1 bus", "3 buses"]
   expect tab.is_checked("Route 3 every 10 minutes") and tab.is_checked("Route 2 every 30 minutes")
