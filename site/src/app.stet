@@ -27,7 +27,9 @@ view Page() {
     <Scoreboard/>
     <main>
       <div class="stage">
-        <TownMap/><ClockFace/><div class="advisers"><Requests/><Scheduler/></div>
+        <TownMap/>
+        <ClockFace/>
+        <div class="advisers"><Requests/><Scheduler/></div>
       </div>
       <div class="settings">
         for route in Route.all { <RouteCard route={route}/> }

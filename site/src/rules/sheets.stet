@@ -24,7 +24,9 @@ pub fn timetable(roster: Roster, route: Route) -> Sheet {
 
   Sheet {
     title: "Route {route.number}, {route.title}",
-    note: "Every {roster.plan.service(route).headway} minutes. The last two columns give connections at the square, with at least {words.minutes(roster.plan.changing_time)} to change.",
+    note: "Every {roster.plan.service(route).headway} minutes. "
+      + "The last two columns give connections at the square, "
+      + "with at least {words.minutes(roster.plan.changing_time)} to change.",
     headings,
     rows,
   }

@@ -32,7 +32,8 @@ view Answer(plan: Plan) {
     <p>"No other links or departure times would save a bus or add a connection."</p>
   }
   for i, suggestion in @found key i {
-    outcome = "{words.buses(suggestion.score.buses)}, {suggestion.score.connections} of {desk.transfers.size} connections"
+    score = suggestion.score
+    outcome = "{words.buses(score.buses)}, {score.connections} of {desk.transfers.size} connections"
     <div class="suggestion">
       <p><b>{outcome}</b><span class="hint">{news.describe(suggestion.changes)}</span></p>
       <button class="small" aria-label="Use {outcome}" on.click={desk.apply(suggestion.changes)}>
