@@ -33,6 +33,7 @@ pub fn trips_of(plan: Plan) -> List<Trip> {
 
   var trips = List<Trip>()
   for minute in plan.day_start()..plan.day_end() {
+    // The list has just the trips that leave before this minute.
     invariant every trip: Trip {
       trips.has(trip) == (is_called_for(plan, trip) and trip.leaves < minute)
     }
