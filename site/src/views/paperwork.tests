@@ -1,4 +1,8 @@
-import test_tabs { css, open_tab }
+import test_tabs { BoundingBox, css, open_tab }
+import ../rules/plan { Plan, Service }
+import ../rules/roster { Roster }
+import ../rules/town { Detour }
+import ./helpers { open_plan }
 
 with test_tabs
 
@@ -27,4 +31,81 @@ test "a bus's day shows its idle time, and gives way when the bus is no longer n
   expect tab.texts(css(".bus-days .chosen h3")) == ["Bus A"]
   expect tab.texts(first_rows).join(" ")
     == "1 Riverside 07:00 07:28 07:32 0 min 2 Hillside 07:32 07:53 07:57 3 min"
+}
+
+// No plan has more trips, stops or buses.
+fn busiest_plan() -> Plan {
+  Plan {
+    services: [Service { headway: 10, rest: 15 }; 3],
+    detours: Set.of(Detour.all),
+    first_hour: 5,
+    last_hour: 23,
+  }
+}
+
+test "the screen has the two chosen sheets, and paper has every sheet and nothing else" {
+  set_time_limit(120s)
+  tab = open_tab("/")
+  tab.click("Route 1 via Clinic")
+  tab.click(css("[role=tab]", text: "Bus D"))
+  tab.click("Copy link")
+  expect tab.texts(css(".sheet h3")) == ["Route 1, Riverside", "Bus D"]
+
+  screen_only = [".masthead", ".scoreboard", "h2", "[role=tab]", ".toast"]
+  for part in screen_only { expect tab.is_visible(css(part)) }
+  tab.set_printing(true)
+  for part in screen_only { expect not tab.is_visible(css(part)) }
+  expect tab.texts(css(".sheet h3")) == [
+    "Route 1, Riverside", "Route 2, Hillside", "Route 3, Station", "Bus A", "Bus B", "Bus C",
+    "Bus D",
+  ]
+}
+
+test "the busiest plan prints all 108 trips of each route, and all 15 buses' days" {
+  set_time_limit(120s)
+  tab = open_plan(busiest_plan())
+  tab.set_printing(true)
+  for route in Route.all {
+    departures = tab.texts(css(".sheet.route-{route.number} tbody tr > :nth-child(2)"))
+    expect departures.size == 108 and departures[0] == "05:00" and departures[107] == "22:50"
+  }
+
+  expect tab.texts(css(".bus-days h3")).size == 15
+  expect tab.texts(css(".bus-days tbody tr")).size == 3 * 108
+
+  roster = Roster(busiest_plan())
+  wanted = Route.all.map(route => sheets.timetable(roster, route))
+    + List.filled_by(15, bus => sheets.bus_day(roster, bus))
+  expect tab.texts(css(".sheet h3")) == wanted.map(sheet => sheet.title)
+  expect tab.texts(css(".sheet > p")) == wanted.map(sheet => sheet.note)
+  expect tab.texts(css(".sheet thead th")) == wanted.flat_map(sheet => sheet.headings)
+  expect tab.texts(css(".sheet tbody tr > *"))
+    == wanted.flat_map(sheet => sheet.rows.flat_map(row => row))
+}
+
+// This allows half a pixel for rounding.
+fn encloses(outer: BoundingBox, inner: BoundingBox) -> Bool {
+  outer.x - 0.5 <= inner.x
+    and outer.y - 0.5 <= inner.y
+    and inner.x + inner.width <= outer.x + outer.width + 0.5
+    and inner.y + inner.height <= outer.y + outer.height + 0.5
+}
+
+test "no table is cut off on paper, though it scrolls on the screen" {
+  set_time_limit(120s)
+  tab = open_plan(busiest_plan())
+
+  // This is the width of A4 inside margins of 12 mm.
+  tab.resize(700, 1000)
+  expect not encloses(
+    tab.bounding_box(css(".timetables .chosen .times")),
+    tab.bounding_box(css(".timetables .chosen table")),
+  )
+
+  tab.set_printing(true)
+  frames = tab.bounding_boxes(css(".sheet .times"))
+  tables = tab.bounding_boxes(css(".sheet table"))
+  expect frames.size == 18 and tables.size == 18
+  for i, frame in frames { expect encloses(frame, tables[i]) }
+  for box in tables { expect 0.0 <= box.x and box.x + box.width <= 700.0 }
 }
