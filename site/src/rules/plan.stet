@@ -76,8 +76,18 @@ pub fn Plan.serves(self, place: Place) -> Bool {
   Detour.all.any(detour => detour.place == place and @detours.has(detour))
 }
 
+// What one detour adds to its route, which is nothing while it's switched off.
+pub spec fn Plan.added_by(self, detour: Detour) -> Int {
+  if @detours.has(detour) { detour.minutes } else { 0 }
+}
+
 pub fn Plan.detour_minutes(self, route: Route) -> Int {
   claim result >= 0
+  claim result == match route {
+    :riverside => @added_by(:riverside_clinic) + @added_by(:riverside_supermarket)
+    :hillside => @added_by(:hillside_clinic) + @added_by(:hillside_school)
+    :station => @added_by(:station_school) + @added_by(:station_supermarket)
+  }
 
   Detour.all.sum(detour => if detour.route == route and @detours.has(detour) {
     detour.minutes
@@ -88,6 +98,15 @@ pub fn Plan.detour_minutes(self, route: Route) -> Int {
 
 // The time from leaving the square to getting back to it.
 pub fn Plan.driving_minutes(self, route: Route) -> Int {
+  claim result == direct_minutes(route) + route.detours().sum(detour => @added_by(detour))
+
+  // No driver is asked to fit a detour into the time of the direct loop.
+  claim every detour in @detours {
+    if detour.route == route {
+      result >= direct_minutes(route) + detour.minutes > direct_minutes(route)
+    }
+  }
+
   direct_minutes(route) + @detour_minutes(route)
 }
 

@@ -68,7 +68,38 @@ pub fn Halt.title(self) -> Str {
 // A bus reaches `halt` this many minutes after it leaves the square.
 pub data Call { halt: Halt, minute: Int }
 
+// A stop is delayed by the detours that the bus takes on its way there.
+spec fn delay_at(plan: Plan, stop: Stop) -> Int {
+  match stop {
+    :library | :church | :market => 0
+    :chapel | :mill | :wharf => plan.added_by(:riverside_clinic)
+    :bridge => plan.added_by(:riverside_clinic) + plan.added_by(:riverside_supermarket)
+    :common | :beacon | :orchard => plan.added_by(:hillside_clinic)
+    :park => plan.added_by(:hillside_clinic) + plan.added_by(:hillside_school)
+    :brewery | :station | :foundry => plan.added_by(:station_school)
+    :baths => plan.added_by(:station_school) + plan.added_by(:station_supermarket)
+  }
+}
+
 pub fn calls_of(plan: Plan, route: Route) -> List<Call> {
+  // The times run forward, and end with the arrival that rests and connections are counted from.
+  claim result.first() == Call { halt: :square, minute: 0 }
+  claim result.last() == Call { halt: :square, minute: plan.driving_minutes(route) }
+  claim every i in 1..result.size { result[i - 1].minute < result[i].minute }
+
+  claim every stop: Stop {
+    result.any(call => call.halt == :stop(stop)) == (stop.route == route)
+  }
+
+  claim every detour: Detour {
+    result.any(call => call.halt == :detour(detour))
+      == (detour.route == route and plan.detours.has(detour))
+  }
+
+  claim every call in result {
+    if call.halt is :stop(stop) { call.minute == stop.minute + delay_at(plan, stop) }
+  }
+
   var calls: List<Call> = [Call { halt: :square, minute: 0 }], delay = 0
   for stop in route.stops() {
     calls.push(Call { halt: :stop(stop), minute: stop.minute + delay })

@@ -19,6 +19,18 @@ test "a detour delays the stops after it, and not those before" {
   ]
 }
 
+test "routes 2 and 3 keep the town's times, with each place halfway along its detour" {
+  plan = Plan { detours: Set.of(Detour.all) }
+  expect calls_of(plan, :hillside).map(call => "{call.halt.title()} {call.minute}") == [
+    "Square 0", "Church 3", "Clinic 8", "Common 13", "Beacon 17", "Orchard 21", "School 24",
+    "Park 28", "Square 31",
+  ]
+  expect calls_of(plan, :station).map(call => "{call.halt.title()} {call.minute}") == [
+    "Square 0", "Market 4", "School 8", "Brewery 13", "Station 17", "Foundry 20", "Supermarket 23",
+    "Baths 26", "Square 30",
+  ]
+}
+
 test "the calls run forward in time, and end when the trip arrives" (plan: Plan, route: Route) {
   calls = calls_of(plan, route)
   for i in 1..calls.size { expect calls[i - 1].minute < calls[i].minute }
