@@ -34,6 +34,27 @@ spec fn all_clash(plan: Plan, trips: [Trip], positions: [Size]) -> Bool {
   }
 }
 
+spec fn ready_from(plan: Plan, trip: Trip) -> Int { trip.arrives + plan.service(trip.route).rest }
+
+// The bus that made the trip at `done` has made no other by the time of the trip at `at`.
+spec fn is_latest_before(bus_of: [Bus], done: Int, at: Int) -> Bool {
+  0 <= done < at <= bus_of.size and every since in done + 1..at { bus_of[since] != bus_of[done] }
+}
+
+// If a bus is standing ready for the trip at `at`, then that trip goes to a bus that's already in
+// service, and has been ready for at least as long.
+spec fn goes_to_readiest(plan: Plan, trips: [Trip], bus_of: [Bus], at: Int) -> Bool {
+  0 <= at < bus_of.size <= trips.size and every done in 0..at {
+    if is_latest_before(bus_of, done, at) and can_follow(plan, trips[done], trips[at]) {
+      (any own in 0..at { bus_of[own] == bus_of[at] }) and every own in 0..at {
+        if bus_of[own] == bus_of[at] {
+          ready_from(plan, trips[own]) <= ready_from(plan, trips[done])
+        }
+      }
+    }
+  }
+}
+
 // `bus_of` has the bus for each of `trips`. `pinch` has the position of one trip for each bus, and
 // since those all clash, it's the evidence that the plan can't be run with fewer.
 pub type Roster {
@@ -45,6 +66,7 @@ pub type Roster {
   claim are_in_order(@trips)
   claim is_workable(@plan, @trips, @bus_of, @pinch.size)
   claim all_clash(@plan, @trips, @pinch)
+  claim every at in 0..@trips.size { goes_to_readiest(@plan, @trips, @bus_of, at) }
 
 // Each trip goes to the bus that has been ready for longest. A bus is added only if none is ready.
 pub fn Roster.new(plan: Plan) -> Roster {
@@ -59,6 +81,7 @@ pub fn Roster.new(plan: Plan) -> Roster {
     invariant every done in 0..at { done <= latest[bus_of[done]] }
     invariant every bus in 0..pinch.size { pinch[bus] < at and bus_of[pinch[bus]] == bus }
     invariant all_clash(plan, trips, pinch)
+    invariant every done in 0..at { goes_to_readiest(plan, trips, bus_of, done) }
 
     if readiest(plan, trips, latest, trip) is some(bus) {
       bus_of.push(bus)
@@ -87,8 +110,26 @@ fn readiest(plan: Plan, trips: [Trip], latest: [Size], next: Trip) -> Bus? {
     none => every at in latest { not can_follow(plan, trips[at], next) }
   }
 
+  // Of the buses that could go, it has been ready for longest. A tie goes to the earlier letter.
+  claim every other, at in latest {
+    if result is some(bus) and can_follow(plan, trips[at], next) {
+      (ready_from(plan, trips[latest[bus]]), bus) <= (ready_from(plan, trips[at]), other)
+    }
+  }
+
   var best: Bus? = none, ready_since = next.leaves
   for bus, at in latest {
+    invariant if best is some(chosen) {
+      chosen < bus and ready_since == ready_from(plan, trips[latest[chosen]])
+    }
+
+    invariant every other in 0..bus {
+      if can_follow(plan, trips[latest[other]], next) {
+        best is some(chosen)
+          and (ready_since, chosen) <= (ready_from(plan, trips[latest[other]]), other)
+      }
+    }
+
     rested = trips[at].rested(plan)
     is_better = if best is none { rested <= next.leaves } else { rested < ready_since }
     if is_better and plan.links.joins(trips[at].route, next.route) {

@@ -47,3 +47,41 @@ test "a pool's other buses are all busy when its last one is called out" (
   moment = pinch[pinch.size - 1].leaves
   for trip in pinch { expect trip.leaves <= moment < trip.rested(plan) }
 }
+
+test "the bus that has been ready longest goes first, and a tie goes to the earlier letter" {
+  roster = roster_after(Route.all.map(route => Change.headway(route, 60)) + [:links(:all_three)])
+
+  // A is ready at 07:29, and B and C both at 07:27. The next three trips leave from 08:00.
+  expect roster.trips[..3].map(trip => trip.rested(roster.plan)) == [449, 447, 447]
+  expect roster.bus_of[..6] == [0, 1, 2, 1, 2, 0]
+}
+
+data ModelBus { route: Route, ready_at: Int }
+
+test "the roster agrees with a queue of rested buses at the square" (plan: Plan) {
+  var buses = List<ModelBus>(), queue = List<Bus>(), sent = List<Bus>()
+  for minute in plan.first_hour * 60..plan.last_hour * 60 {
+    for number, bus in buses {
+      if bus.ready_at == minute { queue.push(number) }
+    }
+
+    for route in Route.all {
+      service = plan.services[route.number - 1]
+      if (minute - service.leaves_at) % service.headway != 0 { continue }
+      out = ModelBus { route, ready_at: minute + plan.driving_minutes(route) + service.rest }
+      if queue.find_where(number => plan.links.joins(buses[number].route, route)) is some(place) {
+        buses[queue[place]] = out
+        sent.push(queue.remove(place))
+      } else {
+        sent.push(buses.size)
+        buses.push(out)
+      }
+    }
+  }
+
+  roster = Roster(plan)
+  expect roster.bus_of == sent and roster.fleet() == buses.size
+  for route in Route.all {
+    expect roster.pool_size(route) == buses.count(bus => plan.links.joins(bus.route, route))
+  }
+}
