@@ -1,6 +1,6 @@
 // Which bus makes each trip.
 import ./plan { Plan }
-import ./trips { Trip, are_in_order, trips_of }
+import ./trips { Trip, are_in_order, is_called_for, trips_of }
 import ./town { Route }
 
 // Buses are numbered from 0, in the order that they first leave the square.
@@ -63,6 +63,7 @@ pub type Roster {
   pub readonly bus_of: List<Bus>,
   pub readonly pinch: List<Size>,
 }
+  claim every trip: Trip { @trips.has(trip) == is_called_for(@plan, trip) }
   claim are_in_order(@trips)
   claim is_workable(@plan, @trips, @bus_of, @pinch.size)
   claim all_clash(@plan, @trips, @pinch)

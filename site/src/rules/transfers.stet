@@ -7,9 +7,19 @@ import ./trips { Trip }
 // `too_long` the one that they'd have to wait for.
 pub type Outcome = connects(Trip) | too_tight(Trip) | too_long(Trip) | last_has_gone
 
-spec fn is_connection(roster: Roster, arriving: Trip, to: Route, leaving: Trip) -> Bool {
+pub spec fn is_connection(roster: Roster, arriving: Trip, to: Route, leaving: Trip) -> Bool {
   leaving.route == to
     and roster.plan.changing_time <= leaving.leaves - arriving.arrives <= roster.plan.longest_wait
+}
+
+// No bus on the route leaves between the rider's arrival and this one.
+spec fn is_next_out(roster: Roster, arriving: Trip, to: Route, leaving: Trip) -> Bool {
+  roster.trips.has(leaving)
+    and leaving.route == to
+    and leaving.leaves >= arriving.arrives
+    and every trip in roster.trips {
+      trip.route != to or trip.leaves < arriving.arrives or trip.leaves >= leaving.leaves
+    }
 }
 
 // Other files can't make one of these, so whatever shows a connection has it from here.
@@ -34,6 +44,21 @@ pub fn Transfer.new(roster: Roster, arriving: Trip, to: Route) -> Transfer {
       result.outcome is :connects(leaving) and leaving.leaves <= trip.leaves
     }
   }
+
+  // If there are none, the reason is true of the next bus to leave, or else there's no such bus.
+  claim if result.outcome is :too_tight(leaving) {
+    is_next_out(roster, arriving, to, leaving)
+      and leaving.leaves - arriving.arrives < roster.plan.changing_time
+  }
+
+  claim if result.outcome is :too_long(leaving) {
+    is_next_out(roster, arriving, to, leaving)
+      and leaving.leaves - arriving.arrives >= roster.plan.changing_time
+      and leaving.leaves - arriving.arrives > roster.plan.longest_wait
+  }
+
+  claim (result.outcome == :last_has_gone)
+    == every trip in roster.trips { trip.route != to or trip.leaves < arriving.arrives }
 
   Transfer { arriving, to, outcome: outcome_of(roster, arriving, to) }
 }
@@ -65,6 +90,10 @@ pub fn Transfer.gap(self) -> Int? {
 // Buses run for hours on both sides of noon, so the hour from noon stands for any other.
 pub const typical_hour = 12
 
+spec fn is_in_the_hour(arriving: Trip, to: Route) -> Bool {
+  12 * 60 <= arriving.arrives < 13 * 60 and to != arriving.route
+}
+
 // A transfer from each bus that arrives in a typical hour to each of the other routes.
 pub fn hourly_transfers(roster: Roster) -> List<Transfer> {
   claim every transfer in result {
@@ -73,11 +102,43 @@ pub fn hourly_transfers(roster: Roster) -> List<Transfer> {
     }
   }
 
+  // None is left out, made up or listed twice.
+  claim every trip in roster.trips {
+    every to: Route {
+      result.count(it => it.arriving == trip and it.to == to)
+        == if is_in_the_hour(trip, to) { 1 } else { 0 }
+    }
+  }
+
+  claim every it in result {
+    roster.trips.has(it.arriving) and it == Transfer(roster, it.arriving, it.to)
+  }
+
   var transfers = List<Transfer>()
-  for trip in roster.trips {
+  for at, trip in roster.trips {
+    invariant every position, arriving in roster.trips {
+      every to: Route {
+        transfers.count(it => it.arriving == arriving and it.to == to)
+          == if position < at and is_in_the_hour(arriving, to) { 1 } else { 0 }
+      }
+    }
+
     if trip.arrives / 60 != typical_hour { continue }
     for to in trip.route.others() { transfers.push(Transfer(roster, trip, to)) }
   }
 
   transfers
+}
+
+// The typical hour has an arrival on every route, and every route leaves again after it. So the
+// hour's transfers cover every pair of routes, and none of them is `last_has_gone`.
+pub proof fn the_typical_hour_is_full(roster: Roster, route: Route) {
+  claim any trip in roster.trips { trip.route == route and trip.arrives / 60 == typical_hour }
+  claim any trip in roster.trips { trip.route == route and trip.leaves / 60 > typical_hour }
+
+  minute = roster.plan.service(route).first_minute()
+  driving = roster.plan.driving_minutes(route)
+  leaves = if minute + driving < 60 { 12 * 60 + minute } else { 11 * 60 + minute }
+  prove roster.trips.has(Trip { route, leaves, arrives: leaves + driving })
+  prove roster.trips.has(Trip { route, leaves: leaves + 120, arrives: leaves + 120 + driving })
 }

@@ -26,6 +26,17 @@ test "with no changing time, a bus that leaves in the same minute connects" {
     is :connects(Trip { leaves: 445, .. })
 }
 
+test "a bus that left a minute before the rider arrived isn't the one that they just miss" {
+  expect first_outcome([:leaves_at(:station, 25)]) is :too_tight(Trip { leaves: 445, .. })
+  expect first_outcome([:leaves_at(:station, 24)]) is :too_long(Trip { leaves: 474, .. })
+}
+
+test "nothing connects if riders need longer to change than they'll wait" {
+  changes: List<Change> = [:changing_time(6), :longest_wait(4)]
+  expect first_outcome(changes) is :too_tight(Trip { leaves: 450, .. })
+  expect first_outcome(changes + [:leaves_at(:station, 1)]) is :too_long(Trip { leaves: 451, .. })
+}
+
 test "the last bus in has nothing to meet" {
   roster = Roster(Plan {})
   last = roster.trips[roster.trips.size - 1]

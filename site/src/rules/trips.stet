@@ -8,7 +8,7 @@ pub data Trip { route: Route, leaves: Int, arrives: Int }
 // When the bus that made this trip has had its rest.
 pub fn Trip.rested(self, plan: Plan) -> Int { @arrives + plan.service(@route).rest }
 
-spec fn is_called_for(plan: Plan, trip: Trip) -> Bool {
+pub spec fn is_called_for(plan: Plan, trip: Trip) -> Bool {
   service = plan.service(trip.route)
   plan.first_hour * 60 <= trip.leaves < plan.last_hour * 60
     and trip.leaves % service.headway == service.leaves_at % service.headway
