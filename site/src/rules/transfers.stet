@@ -81,6 +81,11 @@ pub fn Transfer.connects(self) -> Bool { @outcome is :connects(_) }
 
 // The minutes from the rider's arrival to the departure that the outcome names.
 pub fn Transfer.gap(self) -> Int? {
+  claim (result is none) == (@outcome == :last_has_gone)
+  claim if @outcome is :connects(leaving) | :too_tight(leaving) | :too_long(leaving) {
+    result is some(minutes) and @arriving.arrives + minutes == leaving.leaves
+  }
+
   match @outcome {
     :connects(trip) | :too_tight(trip) | :too_long(trip) => trip.leaves - @arriving.arrives
     :last_has_gone => none
