@@ -64,6 +64,7 @@ pub type Roster {
   pub readonly pinch: List<Size>,
 }
   claim every trip: Trip { @trips.has(trip) == is_called_for(@plan, trip) }
+  claim every trip in @trips { 0 <= trip.leaves < trip.arrives < 24 * 60 }
   claim are_in_order(@trips)
   claim is_workable(@plan, @trips, @bus_of, @pinch.size)
   claim all_clash(@plan, @trips, @pinch)

@@ -1,38 +1,95 @@
 // What's printed: a timetable for each route, and a day for each bus.
+import ./plan { Plan }
 import ./roster { Bus, Roster }
 import ./town { Route }
-import ./transfers { Transfer }
-import ./trips { Trip, calls_of }
-import ./words { time_of_day }
+import ./transfers { Transfer, is_connection }
+import ./trips { Call, Trip, calls_of }
+import ./words { reads_as, time_of_day }
 
 // Each row has a cell under each heading.
 pub data Sheet { title: Text, note: Text, headings: List<Text>, rows: List<List<Text>> }
 
+// The routes in a timetable's last two columns.
+spec fn onward_routes(route: Route) -> (Route, Route) {
+  match route {
+    :riverside => (:hillside, :station)
+    :hillside => (:riverside, :station)
+    :station => (:riverside, :hillside)
+  }
+}
+
+spec fn are_timetable_headings(route: Route, calls: [Call], headings: [Text]) -> Bool {
+  headings.size == calls.size + 3
+    and headings[0] == "Bus"
+    and (every i, call in calls { headings[1 + i] == call.halt.title() })
+    and headings[calls.size + 1] == "For {onward_routes(route).0.number}"
+    and headings[calls.size + 2] == "For {onward_routes(route).1.number}"
+}
+
+// The row for the trip at `at` has its bus, its time at each call, and then its two connections.
+spec fn is_timetable_row(roster: Roster, at: Int, calls: [Call], row: [Text]) -> Bool {
+  trip = roster.trips.get(at) else return false
+  row.size == calls.size + 3
+    and row[0] == words.letter(roster.bus_of[at])
+    and (every i, call in calls { reads_as(row[1 + i], trip.leaves + call.minute) })
+    and is_onward_cell(roster, trip, onward_routes(trip.route).0, row[calls.size + 1])
+    and is_onward_cell(roster, trip, onward_routes(trip.route).1, row[calls.size + 2])
+}
+
 pub fn timetable(roster: Roster, route: Route) -> Sheet {
+  // Each of the route's trips has a row, in the order that they leave, and there are no others.
+  claim result.rows.size == roster.trips.count(trip => trip.route == route)
+  claim every at, trip in roster.trips {
+    if trip.route == route {
+      result.rows.get(roster.trips[..at].count(it => it.route == route)) is some(row)
+        and is_timetable_row(roster, at, calls_of(roster.plan, route), row)
+    }
+  }
+
+  // Each time stands under its own stop, and each connection under its own route.
+  claim are_timetable_headings(route, calls_of(roster.plan, route), result.headings)
+
   calls = calls_of(roster.plan, route)
   var rows = List<List<Text>>()
   for at, trip in roster.trips {
-    if trip.route != route { continue }
-    times = calls.map(call => time_of_day(trip.leaves + call.minute))
-    onward = route.others().map(to => onward_time(roster, trip, to))
-    rows.push([words.letter(roster.bus_of[at])] + times + onward)
+    if trip.route == route { rows.push(timetable_row(roster, at, calls)) }
   }
-
-  var headings: List<Text> = ["Bus"]
-  for call in calls { headings.push(call.halt.title()) }
-  for to in route.others() { headings.push("For {to.number}") }
 
   Sheet {
     title: "Route {route.number}, {route.title}",
     note: "Every {roster.plan.service(route).headway} minutes. "
       + "The last two columns give connections at the square, "
       + "with at least {words.minutes(roster.plan.changing_time)} to change.",
-    headings,
+    headings: timetable_headings(route, calls),
     rows,
   }
 }
 
+fn timetable_headings(route: Route, calls: [Call]) -> List<Text> {
+  claim are_timetable_headings(route, calls, result)
+
+  var headings: List<Text> = ["Bus"]
+  for call in calls { headings.push(call.halt.title()) }
+  headings + route.others().map(to => "For {to.number}")
+}
+
+fn timetable_row(roster: Roster, at: Size, calls: [Call]) -> List<Text> {
+  proved require at < roster.trips.size and every call in calls { 0 <= call.minute < 60 }
+  claim is_timetable_row(roster, at, calls, result)
+
+  trip = roster.trips[at]
+  times = calls.map(call => time_of_day(trip.leaves + call.minute))
+  onward = trip.route.others().map(to => onward_time(roster, trip, to))
+  [words.letter(roster.bus_of[at])] + times + onward
+}
+
 const no_connection = "–"
+
+// A cell has the time of the rider's first connection, and has a dash only if there's none.
+spec fn is_onward_cell(roster: Roster, arriving: Trip, to: Route, cell: Str) -> Bool {
+  first = roster.trips.first_where(leaving => is_connection(roster, arriving, to, leaving))
+  if first is some(leaving) { reads_as(cell, leaving.leaves) } else { cell == no_connection }
+}
 
 fn onward_time(roster: Roster, arriving: Trip, to: Route) -> Text {
   // Whoever trusts a printed connection has the full time to reach a bus that really runs.
@@ -42,11 +99,25 @@ fn onward_time(roster: Roster, arriving: Trip, to: Route) -> Text {
       and leaving.leaves >= arriving.arrives + roster.plan.changing_time
   }
 
+  claim is_onward_cell(roster, arriving, to, result)
+
   :connects(trip) = Transfer(roster, arriving, to).outcome else return no_connection
   time_of_day(trip.leaves)
 }
 
+spec fn is_day_row(plan: Plan, trip: Trip, row: [Text]) -> Bool {
+  row.size == 5
+    and row[0] == "{trip.route.number} {trip.route.title}"
+    and reads_as(row[1], trip.leaves)
+    and reads_as(row[2], trip.arrives)
+    and reads_as(row[3], trip.rested(plan))
+}
+
 pub fn bus_day(roster: Roster, bus: Bus) -> Sheet {
+  // The driver is given each of the bus's trips in turn, and no others.
+  claim result.rows.size == roster.day_of(bus).size
+  claim every at, trip in roster.day_of(bus) { is_day_row(roster.plan, trip, result.rows[at]) }
+
   day = roster.day_of(bus)
   var rows = List<List<Text>>()
   for at, trip in day {

@@ -1,5 +1,4 @@
 // These read the sheets as a driver or a rider would, from their text alone.
-import ./plan { Plan }
 
 fn read_time(text: Str) -> Int {
   (hours, minutes) = text.cut(':')
@@ -41,4 +40,28 @@ test "a printed connection is the first that the other timetable allows" (plan: 
       expect first == if row[column] == "–" { none } else { read_time(row[column]) }
     }
   }
+}
+
+test "a bus is idle from the end of its rest to its next trip, until it's done" (plan: Plan) {
+  roster = Roster(plan)
+  for bus in 0..roster.fleet() {
+    sheet = bus_day(roster, bus)
+    expect sheet.note.starts_with("{sheet.rows.size} trip")
+    expect sheet.headings == ["Route", "Leaves", "Back", "Rests to", "Then idle"]
+    for at, row in sheet.rows {
+      expect row[4]
+        == if sheet.rows.get(at + 1) is some(next) {
+          "{read_time(next[1]) - read_time(row[3])} min"
+        } else {
+          "Done"
+        }
+    }
+  }
+}
+
+test "a timetable's note gives its own frequency, and the changing time" {
+  roster = Roster(Plan {}.after([:headway(:hillside, 20), :changing_time(1)]))
+  expect timetable(roster, :hillside).note
+    == "Every 20 minutes. "
+      + "The last two columns give connections at the square, with at least 1 minute to change."
 }

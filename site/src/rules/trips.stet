@@ -6,7 +6,11 @@ import ./town { Detour, Route, Stop, direct_minutes }
 pub data Trip { route: Route, leaves: Int, arrives: Int }
 
 // When the bus that made this trip has had its rest.
-pub fn Trip.rested(self, plan: Plan) -> Int { @arrives + plan.service(@route).rest }
+pub fn Trip.rested(self, plan: Plan) -> Int {
+  claim result - @arrives == plan.services[@route.number - 1].rest
+
+  @arrives + plan.service(@route).rest
+}
 
 pub spec fn is_called_for(plan: Plan, trip: Trip) -> Bool {
   service = plan.service(trip.route)
@@ -86,6 +90,7 @@ pub fn calls_of(plan: Plan, route: Route) -> List<Call> {
   claim result.first() == Call { halt: :square, minute: 0 }
   claim result.last() == Call { halt: :square, minute: plan.driving_minutes(route) }
   claim every i in 1..result.size { result[i - 1].minute < result[i].minute }
+  claim every call in result { 0 <= call.minute < 60 }
 
   claim every stop: Stop {
     result.any(call => call.halt == :stop(stop)) == (stop.route == route)

@@ -1,6 +1,21 @@
 // How times and counts are written.
 
-pub fn time_of_day(minute: Int) -> Text { "{(minute / 60).zero_pad(2)}{past_the_hour(minute)}" }
+// The text is a time such as "07:05", and a reader would take it for this minute of the day.
+pub spec fn reads_as(text: Str, minute: Int) -> Bool {
+  opaque
+
+  [tens_of_hours, hours, ':', tens, ones] = text.bytes else return false
+  [tens_of_hours, hours, ones].all(it => it.is_digit())
+    and tens is '0'..='5'
+    and minute
+      == (tens_of_hours - '0') * 600 + (hours - '0') * 60 + (tens - '0') * 10 + (ones - '0')
+}
+
+pub fn time_of_day(minute: Int) -> Text {
+  claim if 0 <= minute < 100 * 60 { reads_as(result, minute) }
+
+  "{(minute / 60).zero_pad(2)}{past_the_hour(minute)}"
+}
 
 pub fn past_the_hour(minute: Int) -> Text { ":{(minute % 60).zero_pad(2)}" }
 
@@ -17,4 +32,5 @@ pub fn listed(items: [Text]) -> Text {
 }
 
 expect time_of_day(425) == "07:05"
+expect List.filled_by(15, letter).join("") == "ABCDEFGHIJKLMNO"
 expect listed(["a"]) == "a" and listed(["a", "b", "c"]) == "a, b and c"
