@@ -23,10 +23,22 @@ fn Aim.rank(self, score: Score) -> (Int, Int) {
 
 pub data Suggestion { changes: List<Change>, score: Score }
 
+spec fn only_links_and_times(changes: [Change]) -> Bool {
+  every change in changes { change is :links(_) | :leaves_at(_, _) }
+}
+
 // The best plan for each aim, unless the clerk's is as good.
 pub fn suggestions(plan: Plan) -> List<Suggestion> {
   // A suggestion's figures are those that the clerk gets by taking it.
   claim every it in result { it.score == score_of(plan.after(it.changes)) }
+
+  // Each one saves a bus or adds a connection, and never by cutting a rest, a detour or a
+  // frequency.
+  claim every it in result {
+    it.score.buses < score_of(plan).buses or it.score.connections > score_of(plan).connections
+  }
+
+  claim every it in result { only_links_and_times(it.changes) }
 
   var found = List<Suggestion>()
   for aim in Aim.all {
@@ -43,6 +55,8 @@ pub fn suggestions(plan: Plan) -> List<Suggestion> {
 // Of the plans that rank best, this picks one that takes the fewest and smallest changes. Only the
 // gaps between the routes matter, so it's enough to turn two of them against the first.
 fn search(plan: Plan, aim: Aim) -> List<Change> {
+  claim only_links_and_times(result)
+
   rhythms = pattern.rhythms_of(plan)
   var best = List<Change>(), best_rank: ((Int, Int), Int, Int) = (aim.rank(score_of(plan)), 0, 0)
   for second in turns(rhythms[1]) {
