@@ -22,3 +22,7 @@ test "a saved plan with a setting that's out of range isn't read" {
   expect json.try_decode<Plan>(`{"services":[{},{}]}`) is none
   expect json.try_decode<Plan>(`{"changing_time":2.5}`) is none
 }
+
+test "the clerk is offered every frequency, from the most buses to the fewest" {
+  expect headways == List.filled_by(61, minutes => minutes).filter_map(it => Headway.of(it))
+}

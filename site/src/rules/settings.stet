@@ -46,6 +46,26 @@ pub fn Setting.change_to(self, number: Int) -> Change? {
   }
 }
 
+// A number that the clerk enters is the one that's then shown, and no other number moves. A
+// departure is shown as the first of its hour.
+pub proof fn an_entry_sets_just_its_own_number(
+  plan: Plan,
+  setting: Setting,
+  number: Int,
+  other: Setting,
+) {
+  claim if setting.change_to(number) is some(change) and plan.after([change]) returns changed {
+    other.value_in(changed)
+      == if other != setting {
+        other.value_in(plan)
+      } else if setting is :leaves_at(route) {
+        number % plan.service(route).headway
+      } else {
+        number
+      }
+  }
+}
+
 // Departures go round the clock. The other settings stop at their limits.
 pub fn Setting.step(self, plan: Plan, amount: Int) -> Change? {
   number = @value_in(plan) + amount

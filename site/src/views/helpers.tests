@@ -1,7 +1,8 @@
 // What the page tests share.
 import json
 import test_tabs { BrowserTab, open_blank_tab }
-import ../rules/plan { Plan }
+import ../rules/plan { Plan, Service }
+import ../rules/town { Detour }
 
 // Opens the page as a clerk would who had saved this plan.
 pub fn open_plan(plan: Plan) -> BrowserTab {
@@ -9,4 +10,23 @@ pub fn open_plan(plan: Plan) -> BrowserTab {
   tab.store(:local, "plan", json.encode(plan))
   tab.visit("/")
   tab
+}
+
+// No two routes have a setting in common, and none is as it was at first. So a view that reads the
+// wrong route or the wrong setting shows a wrong figure. The routes drive for 29, 27 and 28
+// minutes.
+pub fn uneven_plan() -> Plan {
+  Plan {
+    services: [
+      Service { headway: 20, rest: 6, leaves_at: 7 },
+      Service { headway: 60, rest: 9, leaves_at: 41 },
+      Service { headway: 15, rest: 3, leaves_at: 13 },
+    ],
+    detours: Set.of([Detour.riverside_supermarket, :hillside_clinic, :station_school]),
+    links: :two_and_three,
+    changing_time: 4,
+    longest_wait: 12,
+    first_hour: 8,
+    last_hour: 17,
+  }
 }

@@ -1,4 +1,7 @@
+import json
 import test_tabs { css, open_tab, wait }
+import ../rules/plan { Plan }
+import ./helpers { open_plan, uneven_plan }
 
 with test_tabs
 
@@ -53,4 +56,42 @@ test "an entry that isn't a whole number in range is turned down" {
     wait(10s)
     expect tab.count(css(".toast")) == 0
   }
+}
+
+test "every control on the cards sets its own part of the plan, and shows it" {
+  tab = open_tab("/")
+  choices = [
+    "Route 1 via Supermarket",
+    "Route 2 via Clinic",
+    "Route 3 via School",
+    "Route 1 every 20 minutes",
+    "Route 2 every 60 minutes",
+    "Route 3 every 15 minutes",
+    "Link 2 + 3",
+  ]
+  numbers = [
+    ("Route 1 rest", "6"), ("Route 2 rest", "9"), ("Route 3 rest", "3"), ("Route 1 departure", "7"),
+    ("Route 2 departure", "41"), ("Route 3 departure", "13"), ("Changing time", "4"),
+    ("Longest wait", "12"), ("First hour", "8"), ("Last hour", "17"),
+  ]
+  for name in choices { tab.click(name) }
+  for (name, number) in numbers {
+    tab.type(name, number)
+    tab.press("enter")
+  }
+
+  expect json.try_decode<Plan>(tab.stored(:local, "plan") else "") == uneven_plan()
+  for name in choices { expect tab.is_checked(name) }
+  for (name, number) in numbers { expect tab.value(name) == number }
+}
+
+test "each card has its own route's minutes and buses" {
+  tab = open_plan(uneven_plan())
+  expect tab.texts(css("figcaption")) == [
+    "29 driving + 6 rest = 35 min, 5 to spare",
+    "27 driving + 9 rest = 36 min, 1 bus alone",
+    "28 driving + 3 rest = 31 min, 3 buses alone",
+  ]
+  expect tab.texts(css(".detour-switch span > .hint"))
+    == ["+3 min", "+4 min", "+6 min", "+4 min", "+5 min", "+2 min"]
 }
