@@ -1,4 +1,5 @@
 import test_tabs { css, open_tab }
+import ./helpers { open_plan, uneven_plan }
 
 with test_tabs
 
@@ -91,4 +92,40 @@ test "a finger can drag a departure too" {
   tab.finger_move(css(".dial"), 140.0, 0.0)
   tab.finger_up()
   expect tab.value("Route 2 departure") == "15"
+}
+
+test "a second finger doesn't move a departure, and an interrupted drag is called off" {
+  tab = test_tabs.open_blank_tab()
+  tab.add_touch_screen()
+  tab.visit("/")
+  tab.finger_down(css(".dial"), 29.0, -135.0)
+  tab.finger_move(css(".dial"), 140.0, 0.0)
+  tab.finger_down(css(".dial"), 0.0, -178.0, finger: 2)
+  tab.finger_move(css(".dial"), 154.0, -89.0, finger: 2)
+  expect tab.value("Route 1 departure") == "0" and tab.value("Route 2 departure") == "15"
+  tab.cancel_touch()
+  expect tab.value("Route 2 departure") == "2" and tab.is_disabled("Undo")
+}
+
+test "an uneven plan has just its six threads, each from its own arrival to its own departure" {
+  tab = open_plan(uneven_plan())
+  expect tab.texts(css(".departure")) == ["07", "27", "47", "41", "13", "28", "43", "58"]
+  expect tab.texts(css(".pairings b"))
+    == ["1 of 3 work", "2 of 3 work", "19 min wait", "5 min", "2 of 4 work", "4 min short"]
+
+  threads: List<(Route, Int, Route, Int)> = [
+    (:riverside, 16, :station, 28),
+    (:riverside, 36, :hillside, 41),
+    (:riverside, 36, :station, 43),
+    (:hillside, 8, :station, 13),
+    (:station, 41, :riverside, 47),
+    (:station, 56, :riverside, 60 + 7),
+  ]
+  expect tab.count(css(".thread")) == threads.size
+  for (from, arrives, to, leaves) in threads {
+    expect tab.count(css(".thread[d='{dial.sweep(from, arrives, to, leaves)}']")) == 1
+  }
+
+  expect tab.attribute(css(".route-2 .rest"), "d") == dial.sweep(:hillside, 8, :hillside, 17)
+  expect tab.name_of(css(".route-2 .arrival")) == "Route 2 arrives at :08"
 }

@@ -1,4 +1,5 @@
 import test_tabs { css, open_tab }
+import ./helpers { open_plan, uneven_plan }
 
 with test_tabs
 
@@ -27,4 +28,13 @@ test "a linked bus goes from route to route" {
   tab.click("Link 1 + 2")
   expect tab.texts(css(".bus-0 .trip")).join("") == "12".repeat(12)
   expect tab.count(css(".trip")) == 72
+}
+
+test "a trip's tip and its rest are its own route's" {
+  tab = open_plan(uneven_plan())
+
+  // The chart runs for the 569 minutes to 17:29. B's first trip is on route 3, which rests for 3.
+  expect tab.attribute(css(".bus-1 .trip:first-child"), "data-tip") == "08:13 to 08:41"
+  expect tab.attribute(css(".bus-1 .pause:nth-child(2)"), "style") == "left: 7.206%; width: 0.527%;"
+  expect tab.attribute(css(".hours span", text: "09:00"), "style") == "left: 10.545%;"
 }

@@ -103,9 +103,12 @@ test "no table is cut off on paper, though it scrolls on the screen" {
   )
 
   tab.set_printing(true)
-  frames = tab.bounding_boxes(css(".sheet .times"))
   tables = tab.bounding_boxes(css(".sheet table"))
-  expect frames.size == 18 and tables.size == 18
-  for i, frame in frames { expect encloses(frame, tables[i]) }
+  expect tables.size == 18
+  for holder in [".sheet .times", ".sheet", ".paperwork [role=tabpanel]", ".paperwork .panel"] {
+    frames = tab.bounding_boxes(css(holder))
+    for box in tables { expect frames.any(frame => encloses(frame, box)) }
+  }
+
   for box in tables { expect 0.0 <= box.x and box.x + box.width <= 700.0 }
 }

@@ -21,3 +21,12 @@ test "an answer goes when the plan changes" {
   tab.click("Route 1 via Clinic")
   expect not tab.is_visible(answer) and tab.is_visible("Find a better plan")
 }
+
+test "advice that can't make every connection says how many it makes" {
+  tab = open_tab("/")
+  tab.click("Route 1 every 60 minutes")
+  tab.click("Route 1 via Clinic")
+  tab.click("Find a better plan")
+  tab.click("Use 3 buses, 8 of 10 connections")
+  expect tab.texts(css(".fleet, .scoreboard dd"))[..2] == ["3 buses", "8 of 10"]
+}

@@ -1,4 +1,6 @@
+import json
 import test_tabs { css, open_tab, wait }
+import ./helpers { open_plan, uneven_plan }
 
 with test_tabs
 
@@ -61,4 +63,14 @@ test "a link that was cut short leaves the plan alone" {
   tab.visit("/#%7B%22services")
   expect tab.is_checked("Route 1 via Clinic")
   expect tab.is_visible("That link has no plan that can be read, so yours is unchanged.")
+}
+
+test "a link carries every setting, and opening it again is nothing to undo" {
+  tab = open_plan(uneven_plan())
+  tab.click("Copy link")
+  link = "/#" + ((tab.copied() else "").cut('#').1 else "")
+  friend = open_tab(link, browser: "phone")
+  expect friend.stored(:local, "plan") == json.encode(uneven_plan())
+  tab.visit(link)
+  expect tab.is_disabled("Undo")
 }

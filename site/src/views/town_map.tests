@@ -16,3 +16,7 @@ test "a click on a detour sends the line that way, and a second brings it back" 
   tab.click(css(".route-2.to-school circle"))
   expect tab.attribute(line, "d") == direct and tab.count(css(".place.served")) == 0
 }
+
+test "each detour is marked with the minutes that it adds" {
+  expect open_tab("/").texts(css(".detour text")) == ["+3", "+4", "+6", "+4", "+5", "+2"]
+}

@@ -36,3 +36,11 @@ test "a later start takes the time of day with it" {
   tab.click("First hour: more")
   expect tab.texts(css(".playback b")) == ["08:00"]
 }
+
+test "a bus is on the road from the minute that it leaves until the minute that it's back" {
+  tab = open_tab("/")
+  for (minute, on_the_road) in [(1, 0), (2, 1), (22, 1), (23, 0)] {
+    tab.type("Time of day", "{7 * 60 + minute}")
+    expect tab.count(css(".bus.route-2")) == on_the_road
+  }
+}
