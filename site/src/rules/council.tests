@@ -27,3 +27,20 @@ test "every request can be met, and none is at the start" {
     frequent + [:links(:one_and_two), :leaves_at(:hillside, 9), :leaves_at(:station, 14)]
   ) == [Request.frequent]
 }
+
+// Which conditions of the school run hold: its service, its buses, its connections and fairness.
+fn school_ticks(changes: [Change], buses: Int = 3, connections: Int = 12) -> List<Bool> {
+  plan = Plan {}.after([:detour(:hillside_school, true)]).after(changes)
+  Request.school.conditions(plan, Score { buses, connections }).map(it => it.is_met)
+}
+
+test "each condition holds at its limit, and fails one step past it" {
+  expect school_ticks([]) == [true, true, true, true]
+  expect school_ticks([:headway(:station, 60)]) == [false, true, true, true]
+  expect school_ticks([:detour(:hillside_school, false)]) == [false, true, true, true]
+  expect school_ticks([], buses: 4) == [true, false, true, true]
+  expect school_ticks([], connections: 11) == [true, true, false, true]
+  for unfair in [Change.rest(:station, 3), :changing_time(2), :longest_wait(11)] {
+    expect school_ticks([unfair]) == [true, true, true, false]
+  }
+}

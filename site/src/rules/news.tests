@@ -12,3 +12,25 @@ test "the headline says what the minutes cost" {
   expect headline_of([:links(:all_three)]) == "Still 3 buses."
   expect headline(Plan {}.after([:rest(:riverside, 6)]), Plan {}) == "That saves a whole bus."
 }
+
+test describe {
+  [:detour(:station_school, false)] => "Route 3 skips the school."
+  [:headway(:hillside, 20)]         => "Route 2 runs every 20 minutes."
+  [:rest(:station, 1)]              => "Route 3 rests for 1 minute."
+  [:links(:separate)]               => "No routes are linked."
+  [:links(:all_three)]              => "All three routes are linked."
+  [:changing_time(2)]               => "Riders need 2 minutes to change."
+  [:longest_wait(12)]               => "Riders wait up to 12 minutes."
+  [:first_hour(6), :last_hour(22)]  => "The day starts at 06:00. The day ends at 22:00."
+}
+
+test "the reason for a bus names the ones that are busy when it's called out" {
+  plan = Plan {}.after([
+    :links(:one_and_two), :detour(:station_school, true), :headway(:station, 20),
+    :rest(:station, 15), :leaves_at(:station, 19),
+  ])
+  expect reasons_for_fleet(Roster(plan)) == [
+    "Routes 1 and 2 need 2 buses, as A is out or resting when the 07:02 is due.",
+    "Route 3 needs 3 buses, as C and D are out or resting when the 07:59 is due.",
+  ]
+}

@@ -85,3 +85,15 @@ test "the roster agrees with a queue of rested buses at the square" (plan: Plan)
     expect roster.pool_size(route) == buses.count(bus => plan.links.joins(bus.route, route))
   }
 }
+
+test "a rest is marked late if its route leaves during it, and no link saves a bus" (
+  plan: Plan,
+  route: Route,
+) {
+  roster = Roster(plan)
+  trips = roster.trips.filter(trip => trip.route == route)
+  leaves_during_rest = trips.any(it => trips[0].arrives <= it.leaves < trips[0].rested(plan))
+  is_linked = route.others().any(other => plan.links.joins(route, other))
+  saves_a_bus = is_linked and roster.fleet() < Roster(plan.after([:links(:separate)])).fleet()
+  expect roster.rests_too_late(route) == (leaves_during_rest and not saves_a_bus)
+}

@@ -61,6 +61,7 @@ test "a bus is idle from the end of its rest to its next trip, until it's done" 
 
 test "a timetable's note gives its own frequency, and the changing time" {
   roster = Roster(Plan {}.after([:headway(:hillside, 20), :changing_time(1)]))
+  expect timetable(roster, :station).note.starts_with("Every 30 minutes. ")
   expect timetable(roster, :hillside).note
     == "Every 20 minutes. "
       + "The last two columns give connections at the square, with at least 1 minute to change."
