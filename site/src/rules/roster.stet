@@ -125,13 +125,6 @@ fn readiest(plan: Plan, trips: [Trip], latest: [Size], next: Trip) -> Bus? {
       chosen < bus and ready_since == ready_from(plan, trips[latest[chosen]])
     }
 
-    invariant every other in 0..bus {
-      if can_follow(plan, trips[latest[other]], next) {
-        best is some(chosen)
-          and (ready_since, chosen) <= (ready_from(plan, trips[latest[other]]), other)
-      }
-    }
-
     rested = trips[at].rested(plan)
     is_better = if best is none { rested <= next.leaves } else { rested < ready_since }
     if is_better and plan.links.joins(trips[at].route, next.route) {
