@@ -8,6 +8,10 @@ It's written in Stet, and runs in the browser with no server. Stet's pages are e
     stet prove --thorough && stet test --thorough --scripts
     stet release        # writes the site to site/dist
 
+The tests need Chromium, and test/printout.py needs Python 3.10 or later.
+
+**An open question.** Should the page refuse a changing time that's longer than the longest wait? Today it allows one, and then nothing connects, even once the clerk has made up the minutes that a pair of routes is short.
+
 ## Using it
 
 Send route 1 via the clinic, and a fourth bus appears. Link routes 1 + 2, and it goes again. Move route 3 a minute later, and every connection is back.
@@ -22,34 +26,49 @@ Send route 1 via the clinic, and a fourth bus appears. Link routes 1 + 2, and it
 
 These are **proved** for every plan:
 
+- A route's driving time is its direct time, plus the minutes of its own detours that are switched on. A bus calls at just that route's stops and detours, and a stop is delayed by just the detours before it.
 - The day has just the trips that the frequencies and hours call for, each once.
 - Every trip is in exactly one bus's day.
 - No bus leaves before it has arrived and taken its whole rest, or goes on to a route that isn't linked.
-- No smaller fleet could make the same trips under those rules.
-- A connection is to a bus that really runs, and gives the rider the full changing time, in whole minutes. If there's such a bus within the longest wait, the first is the one that's given.
+- Each departure goes to the linked bus that has been ready for longest. Another bus is called out only if none is ready.
+- No smaller fleet could make the same trips, with those rests and links.
+- A connection is to a bus that really runs, and gives the rider the full changing time, in whole minutes. If there's such a bus within the longest wait, the first is the one that's given, and otherwise none is.
+- Without a connection, a change is too tight if the other route's next bus leaves inside the changing time, and too long if it leaves later. The last bus has gone only if there's no next one.
+- The typical hour has each of its arrivals' changes to each other route, once, and no others. Every route arrives in it.
+- A pair of routes is ticked just when all its changes connect, and missed just when none does. A range of waits runs from the shortest to the longest, and "1 min short" is what the tightest change lacks.
+- A timetable has a row for each of its route's trips, in order, with its bus and its time under each stop. Its last two columns have the first connection to each other route, and a dash only where there's none.
+- A bus's day has a row for each of its trips, in order, with the route and the times at which it leaves, is back and has rested.
+- The scheduler's advice has the figures of the plan that it leads to, saves a bus or adds a connection, and changes only links and departure times.
+- A number that the clerk types is accepted just within its stated limits, and moves none of the other typed numbers.
+
+**The proofs stop** at the values and text that the functions in rules/ return. They say nothing about what a view passes to those or draws from them, or about a call that panics. They take the town's minutes in town.stet as given. `stet prove` lists a few functions as assumed to return, each of which the code calls wherever its claim does.
 
 These are **only tested**:
 
-- Adding up a route's driving time from its detours, and the times at its stops.
-- Laying out the timetables and the buses' days. Tests read the sheets of generated plans back as text, and check the trips, rests and connections again from that alone.
-- All that the page draws and says: the map, the clock, the chart, the totals, the price tags, and why a connection is missed.
-- That the scheduler finds the best plan. Its quick count is compared with the roster on generated plans, and its search is tried on a few examples.
-- Saving, undoing, sharing, dragging, and that each of the council's requests can be met.
+- That the sheets reach the paper. Tests read back every cell of the busiest plan under the print styles, which is 108 trips on each route and 15 buses, and check that no table is cut off. A script presses Print in the built site, and counts the sheets of a short plan's PDF.
+- The town's minutes and names, that a place is halfway along its detour, the buses' letters, and the sheets' titles, notes and idle times. Tests also read the sheets of generated plans back as text, and check the trips, rests and connections again from that alone.
+- All that the page draws, and the rest of what it says: the map, the clock and its mark for a late rest, the chart, the totals, the price tags, and the sentences about a change and about why each bus is needed.
+- That each control on the cards sets and shows its own part of the plan.
+- That the scheduler finds the best plan. On generated plans, its quick count is compared with the roster, and its advice with a search of every link and timing.
+- Saving, undoing, sharing, dragging, the council's conditions, and that each of its requests can be met.
 
-How a printout looks was checked by eye, and has no test.
+These are **checked as the page runs**: that the settings in a saved plan or a link are in range, and any index or sum that the compiler couldn't prove safe.
+
+How a printout looks, beyond being complete, was checked by eye.
 
 ## Where the brief is silent
 
 - The town is made up, and its driving times are fixed. Each route is a loop from the square, and a bus rests there for as long as the route that it has just run asks.
-- A link lets buses change routes, and doesn't make them. Each departure goes to the linked bus that has been ready for longest.
+- A link lets buses change routes, and doesn't make them. Each departure goes to the linked bus that has been ready for longest, and a tie to the earlier letter.
 - A bus may leave in the minute that its rest ends, and exactly the changing time is enough.
 - A rider needs the changing time even if their own bus goes on as the other route.
 - A wait that's over the longest wait isn't a connection.
+- A bus that leaves before the rider arrives isn't a near miss, so the page gives the wait for the next one.
 - No bus leaves at or after the day's end, but those that are out finish their trips.
 - The clock and the totals show a typical hour. The day's last arrivals may have nothing to meet, which the timetables show.
 
 ## The code
 
-In site/src, rules/ has the plain functions and their claims. Start with plan.stet, trips.stet, roster.stet and transfers.stet. drawing/ has the geometry, state/ has the shared vars, and views/ has the panels, each with its styles and page tests.
+In site/src, rules/ has the plain functions and their claims. Start with plan.stet, trips.stet, roster.stet and transfers.stet. drawing/ has the geometry, state/ has the shared vars, and views/ has the panels, each with its styles and page tests. test/ has the script that prints the built site.
 
 The page uses Stet's look, data_table, tabs, toasts, tooltips, icons and undo. It leaves out dialog, since Start over can be undone and needs no question, and shortcuts, since the only key of its own is Escape. The map is always shown whole, so it isn't zoomable.
