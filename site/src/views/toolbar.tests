@@ -1,8 +1,11 @@
 import json
 import test_tabs { css, open_tab, wait }
+import ../rules/plan { Plan }
 import ./helpers { open_plan, uneven_plan }
 
 with test_tabs
+
+fn link_to(plan: Plan) -> Text { "/#{json.encode(plan).percent_encode()}" }
 
 test "changes can be undone and redone, and so can starting over" {
   tab = open_tab("/")
@@ -73,4 +76,13 @@ test "a link carries every setting, and opening it again is nothing to undo" {
   expect friend.stored(:local, "plan") == json.encode(uneven_plan())
   tab.visit(link)
   expect tab.is_disabled("Undo")
+}
+
+test "a clerk who looks at a link in a new tab, and closes it, can get their own plan back" {
+  own = open_plan(uneven_plan())
+  open_tab(link_to(Plan { links: :all_three })).close()
+  wait(1s)
+  expect own.is_checked("Link All") and own.is_enabled("Undo")
+  own.click("Undo")
+  expect own.stored(:local, "plan") == json.encode(uneven_plan())
 }
