@@ -20,7 +20,7 @@ Send route 1 via the clinic, and a fourth bus appears. Link routes 1 + 2, and it
 - **Run the day** to watch the buses go round.
 - **The council** has five puzzles, and **the scheduler** looks for better links and times if you're stuck.
 - **Print** gives a timetable for every route and a day for every bus, each starting a new sheet.
-- The plan is saved in the browser, and **Copy link** shares it. Undo takes back any change to it, even Start over or an opened link, until you reload or change it in another tab.
+- The plan is saved in the browser, and **Copy link** shares it. Undo takes back the last 1,000 changes to it, even Start over or an opened link, in any tab and after a reload.
 
 ## The rules
 
@@ -71,4 +71,4 @@ How a printout looks, beyond being complete, was checked by eye.
 
 In site/src, rules/ has the plain functions and their claims. Start with plan.stet, trips.stet, roster.stet and transfers.stet. drawing/ has the geometry, state/ has the shared vars, and views/ has the panels, each with its styles and page tests. test/ has the script that prints the built site.
 
-The page uses Stet's look, data_table, tabs, toasts, tooltips, icons and undo. It leaves out dialog, since Start over can be undone and needs no question, and shortcuts, since the only key of its own is Escape. The map is always shown whole, so it isn't zoomable.
+The page uses Stet's look, data_table, tabs, toasts, tooltips and icons. It leaves out undo, whose history can't be saved, dialog, since Start over can be undone and needs no question, and shortcuts, since the only key of its own is Escape. The map is always shown whole, so it isn't zoomable.

@@ -1,12 +1,14 @@
 // The plan on the clerk's desk, and what follows from it.
 import storage
-import extra/undo
+import ../rules/history { History }
 import ../rules/plan { Change, Plan }
 import ../rules/roster { Roster }
 import ../rules/transfers { hourly_transfers }
 
-live saved = storage.slot("plan", Plan {}, on.outside_change: forget_history())
-var history = undo.History<Plan>.new()
+live saved = storage.slot("plan", Plan {}, on.outside_change: @last_saved = none)
+
+// Every tab has the same plan, so they all have the same history, and it lasts as long.
+live steps = storage.slot("history", History())
 
 var last_saved: Plan? = none
 
@@ -20,18 +22,19 @@ pub live previous: Plan? = if @plan != @saved.value { @saved.value } else { @las
 
 pub live roster = Roster(@plan)
 pub live transfers = hourly_transfers(@roster)
-pub live can_undo = @history.can_undo()
-pub live can_redo = @history.can_redo()
+pub live can_undo = @steps.value.can_undo()
+pub live can_redo = @steps.value.can_redo()
 
 // How many buses a change would add. It's negative if the change would save some.
 pub fn price_of(change: Change) -> Int { Roster(@plan.after([change])).fleet() - @roster.fleet() }
 
-pub fn apply(changes: [Change]) { adopt(@saved.value.after(changes)) }
+pub fn apply(changes: [Change]) { adopt(newest().after(changes)) }
 
 // Replaces the plan, as one step that can be undone.
 pub fn adopt(next: Plan) {
-  if next == @saved.value { return }
-  @history.record(@saved.value)
+  current = newest()
+  if next == current { return }
+  @steps.change(it => it.record(current))
   save(next)
 }
 
@@ -42,13 +45,13 @@ pub fn keep_preview() {
 }
 
 pub fn step_back() {
-  var next = copy @saved.value
-  if @history.undo(edit next) { save(next) }
+  current = newest()
+  if @steps.change(it => it.undo(current)) is some(next) { save(next) }
 }
 
 pub fn step_forward() {
-  var next = copy @saved.value
-  if @history.redo(edit next) { save(next) }
+  current = newest()
+  if @steps.change(it => it.redo(current)) is some(next) { save(next) }
 }
 
 fn save(next: Plan) {
@@ -56,8 +59,8 @@ fn save(next: Plan) {
   @saved.set(next)
 }
 
-// Otherwise Undo would erase what was done in another tab.
-fn forget_history() {
-  @history.clear()
-  @last_saved = none
+// A tab that was asleep may not have heard of another's change, and mustn't save over it.
+fn newest() -> Plan {
+  @saved.read_again()
+  @saved.value
 }

@@ -25,7 +25,7 @@ task open_link {
   if shared.is_empty() { return }
   if json.try_decode<Plan>(shared) is some(plan) {
     if plan != desk.plan {
-      toasts.show("This is the plan from the link. Undo brings yours back.")
+      toasts.show("This is the plan from the link. Undo brings back the one before.")
     }
 
     desk.adopt(plan)

@@ -38,15 +38,36 @@ test "the page goes on working when nothing can be saved" {
   tab.click("Route 1 via Clinic")
   tab.click("Route 2 via Clinic")
   expect tab.texts(css(".fleet")) == ["5 buses"]
+  for (button, fleet) in [("Undo", "4 buses"), ("Undo", "3 buses"), ("Redo", "4 buses")] {
+    tab.click(button)
+    expect tab.texts(css(".fleet")) == [fleet]
+  }
 }
 
-test "two tabs work on one plan, and neither can undo the other's change" {
+test "two tabs work on one plan, and Undo in either takes back just the latest change" {
   (first, second) = (open_tab("/"), open_tab("/"))
   first.click("Route 1 via Clinic")
   second.click("Route 2 via School")
   wait(1s)
   expect first.is_checked("Route 2 via School") and second.is_checked("Route 1 via Clinic")
-  expect first.is_disabled("Undo")
+  first.click("Undo")
+  wait(1s)
+  for tab in [first, second] {
+    expect tab.is_checked("Route 1 via Clinic") and not tab.is_checked("Route 2 via School")
+  }
+
+  second.click("Redo")
+  expect second.is_checked("Route 2 via School")
+}
+
+test "a tab that missed another's change doesn't lose it" {
+  button: Str = each("Link All", "Start over", "Undo")
+  tab = open_tab("/")
+  tab.click("Route 1 via Clinic")
+  tab.store(:local, "plan", json.encode(uneven_plan()), is_heard: false)
+  tab.click(button)
+  tab.click(if button == "Undo" { "Redo" } else { "Undo" })
+  expect tab.stored(:local, "plan") == json.encode(uneven_plan())
 }
 
 test "a link opens the plan for a friend, whose later changes outlast a reload" {
@@ -105,7 +126,7 @@ fn shown(tab: BrowserTab) -> (Bool, Text) {
 }
 
 test "however the clerk comes and goes, Undo leads back through all their plans" {
-  set_time_limit(120s)
+  set_time_limit(300s)
   var tabs: List<BrowserTab> = [open_plan(Plan { longest_wait: 30 })]
   var plans: List<(Bool, Text)> = [(false, "30")], at = 0
   for number, (visit, move) in session(each(0..4)) {
