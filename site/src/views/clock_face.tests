@@ -1,4 +1,6 @@
+import json
 import test_tabs { css, open_tab }
+import ../rules/plan { Plan }
 import ./helpers { open_plan, uneven_plan }
 
 with test_tabs
@@ -128,4 +130,29 @@ test "an uneven plan has just its six threads, each from its own arrival to its 
 
   expect tab.attribute(css(".route-2 .rest"), "d") == dial.sweep(:hillside, 8, :hillside, 17)
   expect tab.name_of(css(".route-2 .arrival")) == "Route 2 arrives at :08"
+}
+
+fn all_stored(tab: test_tabs.BrowserTab) -> List<(Text, Text?)> {
+  tab.stored_keys(:local).sorted().map(key => (key, tab.stored(:local, key)))
+}
+
+test "nothing is saved or announced at any minute of a drag, until it's let go" {
+  set_time_limit(120s)
+  route = each(Route.all)
+  approved =
+    Plan {}.after([:detour(:riverside_clinic, true), :links(:one_and_two), :leaves_at(:station, 1)])
+  tab = open_plan(approved.after([:leaves_at(route, 15)]))
+  at_first = all_stored(tab)
+  tab.hover(css(".route-{route.number} .departure", text: "15"))
+  tab.pointer_down()
+  for minute in 16..=60 + approved.service(route).leaves_at {
+    point = dial.point(F64(minute), 120.0)
+    tab.point_at(css(".dial"), point.x, point.y)
+    expect tab.value("Route {route.number} departure") == "{minute % 30}"
+    expect all_stored(tab) == at_first and tab.count(css(".toast")) == 0
+  }
+
+  tab.pointer_up()
+  expect tab.stored(:local, "plan") == json.encode(approved)
+  expect tab.texts(css(".tally")) == ["1 of 5 approved"] and tab.count(css(".toast")) == 1
 }
