@@ -15,10 +15,12 @@ var last_saved: Plan? = none
 // A change that shows while something is being dragged, and isn't saved until it's let go.
 var draft: Change? = none
 
-pub live plan = if @draft is some(change) { @saved.value.after([change]) } else { @saved.value }
+// The page draws `plan`, which follows a drag. Whatever lasts has to come from `kept_plan`.
+pub live kept_plan = @saved.value
+pub live plan = if @draft is some(change) { @kept_plan.after([change]) } else { @kept_plan }
 
 // The plan as it was before the latest change, if there has been one since the page opened.
-pub live previous: Plan? = if @plan != @saved.value { @saved.value } else { @last_saved }
+pub live previous: Plan? = if @plan != @kept_plan { @kept_plan } else { @last_saved }
 
 pub live roster = Roster(@plan)
 pub live transfers = hourly_transfers(@roster)

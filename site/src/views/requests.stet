@@ -8,7 +8,8 @@ import ../state/desk
 
 live stamps = storage.slot("stamps", Set<Request>())
 live score = advice.score_of(desk.plan)
-live met_now = Request.all.filter(request => request.is_met(desk.plan, @score))
+live kept_score = advice.score_of(desk.kept_plan)
+live met_now = Request.all.filter(request => request.is_met(desk.kept_plan, @kept_score))
 
 task award_stamps {
   restart on @met_now
