@@ -13,6 +13,18 @@ test "the headline says what the minutes cost" {
   expect headline(Plan {}.after([:rest(:riverside, 6)]), Plan {}) == "That saves a whole bus."
 }
 
+test "minutes that one route saves aren't taken off those that cost another a bus" {
+  // Route 1 has a minute to spare, so one extra minute costs nothing.
+  expect headline_of([:rest(:riverside, 5)]) == "1 extra minute, and no extra bus."
+  expect headline_of([:detour(:riverside_clinic, true), :rest(:hillside, 2)])
+    == "That costs a whole bus."
+  expect headline_of([:detour(:hillside_school, true), :rest(:station, 1)]) == "Still 3 buses."
+
+  // On one route they do offset each other.
+  expect headline_of([:detour(:riverside_clinic, true), :rest(:riverside, 3)])
+    == "2 extra minutes cost a whole bus."
+}
+
 test describe {
   [:detour(:station_school, false)] => "Route 3 skips the school."
   [:headway(:hillside, 20)]         => "Route 2 runs every 20 minutes."
