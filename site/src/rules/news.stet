@@ -62,6 +62,11 @@ pub fn headline(before: Plan, after: Plan) -> Text {
 
 // Detours and rests are only blamed for a bus if nothing else changed with them.
 fn extra_minutes(before: Plan, after: Plan) -> Int {
+  // The clerk is never told of fewer extra minutes than some route has really gained.
+  claim every route: Route {
+    if result > 0 { after.cycle_minutes(route) - before.cycle_minutes(route) <= result }
+  }
+
   if not changes_between(before, after).all(it => it is :detour(_, _) | :rest(_, _)) { return 0 }
   Route.all.sum(route => after.cycle_minutes(route) - before.cycle_minutes(route))
 }
