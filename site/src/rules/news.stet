@@ -60,15 +60,19 @@ pub fn headline(before: Plan, after: Plan) -> Text {
   }
 }
 
-// Detours and rests are only blamed for a bus if nothing else changed with them.
+// Detours and rests are only blamed for a bus if nothing else changed with them, and no route got
+// shorter, since the minutes that one route saves may be of no use to another.
 fn extra_minutes(before: Plan, after: Plan) -> Int {
   // The clerk is never told of fewer extra minutes than some route has really gained.
   claim every route: Route {
-    if result > 0 { after.cycle_minutes(route) - before.cycle_minutes(route) <= result }
+    if result > 0 {
+      after.cycle_minutes(route) - before.cycle_minutes(route) <= result
+    }
   }
 
   if not changes_between(before, after).all(it => it is :detour(_, _) | :rest(_, _)) { return 0 }
-  Route.all.sum(route => after.cycle_minutes(route) - before.cycle_minutes(route))
+  gained = Route.all.map(route => after.cycle_minutes(route) - before.cycle_minutes(route))
+  if gained.any(minutes => minutes < 0) { 0 } else { gained.sum() }
 }
 
 // Why the plan can't do with fewer buses, in a sentence for each pool of them.
