@@ -156,3 +156,15 @@ test "nothing is saved or announced at any minute of a drag, until it's let go" 
   expect tab.stored(:local, "plan") == json.encode(approved)
   expect tab.texts(css(".tally")) == ["1 of 5 approved"] and tab.count(css(".toast")) == 1
 }
+
+test "riders who need longer to change than they'll wait aren't said to be minutes short" {
+  tab = open_plan(Plan { changing_time: 10, longest_wait: 8 })
+  why = "Nothing can connect, since riders need 10 minutes to change and wait only 8."
+  expect tab.texts(css(".pairings .missed b")) == List.filled(6, Text("can’t work"))
+  expect tab.is_visible(why)
+
+  // With just enough time, moving a departure helps again.
+  for _ in 0..2 { tab.click("Longest wait: more") }
+  expect tab.texts(css(".pairings b"))[0] == "3 min short"
+  expect not tab.has_text(css(".clock-face"), "Nothing can connect")
+}
