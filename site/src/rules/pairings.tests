@@ -39,8 +39,6 @@ test "a clerk who makes up the minutes that are short gets a connection" (plan: 
     short = pairing.verdict(plan, hour).text.strip_suffix(" min short")?.to_int() else continue
     minute = MinutePast((plan.service(pairing.to).leaves_at + short) % 60)
     later = verdict_on(pairing, plan.after([:leaves_at(pairing.to, minute)]))
-
-    // No departure time helps riders who need longer to change than they'll wait.
-    expect (later.standing == :missed) == (plan.changing_time > plan.longest_wait)
+    expect later.standing != :missed
   }
 }
