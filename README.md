@@ -10,7 +10,7 @@ It's written in Stet, and runs in the browser with no server. Stet's pages are e
 
 The tests need Chromium, and test/printout.py needs Python 3.10 or later.
 
-**An open question.** Should the page refuse a changing time that's longer than the longest wait? Today it allows one, and then nothing connects, even once the clerk has made up the minutes that a pair of routes is short.
+**An open question.** Should the page refuse a changing time that's longer than the longest wait? Today it allows one, and warns that nothing can connect.
 
 ## Using it
 

@@ -44,6 +44,7 @@ pub fn Pairing.verdict(self, plan: Plan, hour: [Transfer]) -> Verdict {
         match result.standing {
           :met if least == most => result.text == "{least} min"
           :met => result.text == "{least}–{most} min"
+          :missed if plan.changing_time > plan.longest_wait => result.text == "can’t work"
           :missed if least < plan.changing_time =>
             result.text == "{plan.changing_time - least} min short"
           :missed if least == most => result.text == "{least} min wait"
@@ -73,6 +74,8 @@ pub fn Pairing.verdict(self, plan: Plan, hour: [Transfer]) -> Verdict {
     Verdict { standing: :met, text: waits }
   } else if made > 0 {
     Verdict { standing: :mixed, text: "{made} of {transfers.size} work" }
+  } else if not plan.can_connect() {
+    Verdict { standing: :missed, text: "can’t work" }
   } else if shortest < plan.changing_time {
     Verdict { standing: :missed, text: "{plan.changing_time - shortest} min short" }
   } else {

@@ -72,6 +72,9 @@ pub fn Plan.service(self, route: Route) -> edit Service { @services[Int(route)] 
 pub fn Plan.day_start(self) -> Int { @first_hour * 60 }
 pub fn Plan.day_end(self) -> Int { @last_hour * 60 }
 
+// Riders who need longer to change than they'll wait never connect, whenever the buses leave.
+pub fn Plan.can_connect(self) -> Bool { @changing_time <= @longest_wait }
+
 pub fn Plan.serves(self, place: Place) -> Bool {
   Detour.all.any(detour => detour.place == place and @detours.has(detour))
 }

@@ -166,5 +166,5 @@ test "riders who need longer to change than they'll wait aren't said to be minut
   // With just enough time, moving a departure helps again.
   for _ in 0..2 { tab.click("Longest wait: more") }
   expect tab.texts(css(".pairings b"))[0] == "3 min short"
-  expect not tab.has_text(css(".clock-face"), "Nothing can connect")
+  expect not tab.has_text(css("main"), "Nothing can connect")
 }

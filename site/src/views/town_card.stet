@@ -1,5 +1,6 @@
 // The settings that belong to no one route.
 import ../rules/plan { Links }
+import ../rules/words
 import ../state/desk
 import ./controls { Choice, Choices, Stepper }
 
@@ -24,5 +25,13 @@ pub view TownCard() {
     <Stepper setting={:longest_wait} label="Longest wait (min)" name="Longest wait"/>
     <Stepper setting={:first_hour} label="Day starts (o’clock)" name="First hour"/>
     <Stepper setting={:last_hour} label="Day ends (o’clock)" name="Last hour"/>
+
+    // This comes last, so that it doesn't move a button that's being pressed.
+    if not desk.plan.can_connect() {
+      needed = words.minutes(desk.plan.changing_time)
+      <p role="alert" style.color="var(--bad)">
+        "Nothing can connect, since riders need {needed} to change and wait only {desk.plan.longest_wait}."
+      </p>
+    }
   </section>
 }
