@@ -1,6 +1,6 @@
 // Tries every way to link and time the routes, to find a plan that's better than the clerk's.
 import ./pattern { Rhythm }
-import ./plan { Change, Links, MinutePast, Plan }
+import ./plan { Change, Links, MinutePast, Plan, is_same_service, only_links_and_times }
 import ./roster { Roster }
 import ./transfers { hourly_transfers }
 
@@ -23,10 +23,6 @@ fn Aim.rank(self, score: Score) -> (Int, Int) {
 
 pub data Suggestion { changes: List<Change>, score: Score }
 
-spec fn only_links_and_times(changes: [Change]) -> Bool {
-  every change in changes { change is :links(_) | :leaves_at(_, _) }
-}
-
 // The best plan for each aim, unless the clerk's is as good.
 pub fn suggestions(plan: Plan) -> List<Suggestion> {
   // A suggestion's figures are those that the clerk gets by taking it.
@@ -39,6 +35,7 @@ pub fn suggestions(plan: Plan) -> List<Suggestion> {
   }
 
   claim every it in result { only_links_and_times(it.changes) }
+  claim every it in result { is_same_service(plan, plan.after(it.changes)) }
 
   var found = List<Suggestion>()
   for aim in Aim.all {

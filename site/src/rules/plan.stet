@@ -134,21 +134,39 @@ pub type Change =
   | first_hour(FirstHour)
   | last_hour(LastHour)
 
+pub spec fn only_links_and_times(changes: [Change]) -> Bool {
+  every change in changes { change is :links(_) | :leaves_at(_, _) }
+}
+
+// The two plans differ in nothing but their links and departure times.
+pub spec fn is_same_service(a: Plan, b: Plan) -> Bool {
+  identical(b, Plan { ..a, links: b.links, services: b.services }) and every i in 0..3 {
+    b.services[i] == Service { ..a.services[i], leaves_at: b.services[i].leaves_at }
+  }
+}
+
 pub fn Plan.after(self, changes: [Change]) -> Plan {
+  claim if changes is [change] { result == @after_one(change) }
+  claim if only_links_and_times(changes) { is_same_service(self, result) }
+
   var plan = self
-  for change in changes {
-    match change {
-      :detour(detour, true) => _ = plan.detours.add(detour)
-      :detour(detour, false) => _ = plan.detours.swap_remove(detour)
-      :headway(route, minutes) => plan.service(route).headway = minutes
-      :rest(route, minutes) => plan.service(route).rest = minutes
-      :leaves_at(route, minute) => plan.service(route).leaves_at = minute
-      :links(links) => plan.links = links
-      :changing_time(minutes) => plan.changing_time = minutes
-      :longest_wait(minutes) => plan.longest_wait = minutes
-      :first_hour(hour) => plan.first_hour = hour
-      :last_hour(hour) => plan.last_hour = hour
-    }
+  for change in changes { plan = plan.after_one(change) }
+  plan
+}
+
+fn Plan.after_one(take self, change: Change) -> Plan {
+  var plan = self
+  match change {
+    :detour(detour, true) => _ = plan.detours.add(detour)
+    :detour(detour, false) => _ = plan.detours.swap_remove(detour)
+    :headway(route, minutes) => plan.service(route).headway = minutes
+    :rest(route, minutes) => plan.service(route).rest = minutes
+    :leaves_at(route, minute) => plan.service(route).leaves_at = minute
+    :links(links) => plan.links = links
+    :changing_time(minutes) => plan.changing_time = minutes
+    :longest_wait(minutes) => plan.longest_wait = minutes
+    :first_hour(hour) => plan.first_hour = hour
+    :last_hour(hour) => plan.last_hour = hour
   }
 
   plan
