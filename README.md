@@ -10,7 +10,12 @@ It's written in Stet, and runs in the browser with no server. Stet's pages are e
 
 The tests need Chromium, and test/printout.py needs Python 3.10 or later.
 
-**An open question.** Should the page refuse a changing time that's longer than the longest wait? Today it allows one, and warns that nothing can connect.
+**Open questions**
+
+- Should the page refuse a changing time that's longer than the longest wait? Today it allows one, and warns that nothing can connect.
+- Should a printed timetable give the longest wait? Today a bus that leaves a minute past it is a dash, just as if there were no bus.
+- Should every sheet of paper name its route or bus? Today a table of more than about 34 rows runs on to a sheet that has only the column headings.
+- Should a rider who can stay on a linked bus need the changing time? Today they do, so the page can say "1 min short" of a bus that they're sitting in.
 
 ## Using it
 
@@ -35,11 +40,13 @@ These are **proved** for every plan:
 - A connection is to a bus that really runs, and gives the rider the full changing time, in whole minutes. If there's such a bus within the longest wait, the first is the one that's given, and otherwise none is.
 - Without a connection, a change is too tight if the other route's next bus leaves inside the changing time, and too long if it leaves later. The last bus has gone only if there's no next one.
 - The typical hour has each of its arrivals' changes to each other route, once, and no others. Every route arrives in it.
-- A pair of routes is ticked just when all its changes connect, and missed just when none does. A range of waits runs from the shortest to the longest, and "1 min short" is what the tightest change lacks.
+- A pair of routes is ticked just when all its changes connect, and missed just when none does. A range of waits runs from the shortest to the longest, and "1 min short" is what the tightest change lacks. It says "can't work" instead if the changing time is over the longest wait.
 - A timetable has a row for each of its route's trips, in order, with its bus and its time under each stop. Its last two columns have the first connection to each other route, and a dash only where there's none.
 - A bus's day has a row for each of its trips, in order, with the route and the times at which it leaves, is back and has rested.
-- The scheduler's advice has the figures of the plan that it leads to, saves a bus or adds a connection, and changes only links and departure times.
+- The scheduler's advice has the figures of the plan that it leads to, saves a bus or adds a connection, and changes only links and departure times. How it counts those figures is only tested.
+- A headline such as "3 extra minutes cost a whole bus" never counts fewer minutes than one route has gained. Its wording and its buses are only tested.
 - A number that the clerk types is accepted just within its stated limits, and moves none of the other typed numbers.
+- Undo's history keeps the last 1,000 plans that it's given, and gives them back in order. That every change reaches it, and that it's saved, are only tested.
 
 **The proofs stop** at the values and text that the functions in rules/ return. They say nothing about what a view passes to those or draws from them, or about a call that panics. They take the town's minutes in town.stet as given. `stet prove` lists a few functions as assumed to return, each of which the code calls wherever its claim does.
 
@@ -50,7 +57,10 @@ These are **only tested**:
 - All that the page draws, and the rest of what it says: the map, the clock and its mark for a late rest, the chart, the totals, the price tags, and the sentences about a change and about why each bus is needed.
 - That each control on the cards sets and shows its own part of the plan.
 - That the scheduler finds the best plan. On generated plans, its quick count is compared with the roster, and its advice with a search of every link and timing.
-- Saving, undoing, sharing, dragging, the council's conditions, and that each of its requests can be met.
+- That making up the minutes that a pair of routes is short gives it a connection.
+- Saving, sharing, and undoing across reloads and tabs.
+- Dragging, and that a drag saves nothing until it's let go.
+- The council's conditions, and that each of its requests can be met.
 
 These are **checked as the page runs**: that the settings in a saved plan or a link are in range, and any index or sum that the compiler couldn't prove safe.
 
@@ -64,6 +74,8 @@ How a printout looks, beyond being complete, was checked by eye.
 - A rider needs the changing time even if their own bus goes on as the other route.
 - A wait that's over the longest wait isn't a connection.
 - A bus that leaves before the rider arrives isn't a near miss, so the page gives the wait for the next one.
+- A departure keeps its minute when the frequency changes, and is shown as the first of its hour. So :41 shows as 11 on a route that runs every 30 minutes, and as 1 on one that runs every 20.
+- The council stamps any plan that the clerk keeps, even one from a link, and neither Undo nor Start over takes a stamp back.
 - No bus leaves at or after the day's end, but those that are out finish their trips.
 - The clock and the totals show a typical hour. The day's last arrivals may have nothing to meet, which the timetables show.
 
@@ -71,4 +83,4 @@ How a printout looks, beyond being complete, was checked by eye.
 
 In site/src, rules/ has the plain functions and their claims. Start with plan.stet, trips.stet, roster.stet and transfers.stet. drawing/ has the geometry, state/ has the shared vars, and views/ has the panels, each with its styles and page tests. test/ has the script that prints the built site.
 
-The page uses Stet's look, data_table, tabs, toasts, tooltips and icons. It leaves out undo, whose history can't be saved, dialog, since Start over can be undone and needs no question, and shortcuts, since the only key of its own is Escape. The map is always shown whole, so it isn't zoomable.
+The page uses Stet's look, data_table, tabs, toasts, tooltips and icons. It leaves out dialog, since Start over can be undone and needs no question, and shortcuts, since the only key of its own is Escape. It leaves out undo too, whose history can't be saved. The map is always shown whole, so it isn't zoomable.
