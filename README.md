@@ -10,13 +10,6 @@ It's written in Stet, and runs in the browser with no server. Stet's pages are e
 
 The tests need Chromium, and test/printout.py needs Python 3.10 or later.
 
-**Open questions**
-
-- Should the page refuse a changing time that's longer than the longest wait? Today it allows one, and warns that nothing can connect.
-- Should a printed timetable give the longest wait? Today a bus that leaves a minute past it is a dash, just as if there were no bus.
-- Should every sheet of paper name its route or bus? Today a table of more than about 34 rows runs on to a sheet that has only the column headings.
-- Should a rider who can stay on a linked bus need the changing time? Today they do, so the page can say "1 min short" of a bus that they're sitting in.
-
 ## Using it
 
 Send route 1 via the clinic, and a fourth bus appears. Link routes 1 + 2, and it goes again. Move route 3 a minute later, and every connection is back.
@@ -28,6 +21,14 @@ Send route 1 via the clinic, and a fourth bus appears. Link routes 1 + 2, and it
 - The plan is saved in the browser, and **Copy link** shares it. Undo takes back the last 1,000 changes to it, even Start over or an opened link, in any tab and after a reload.
 
 ## The rules
+
+The owner has settled these:
+
+- A timetable explains its dashes. Its last two columns are headed "Route 2 leaves" and so on, and its note gives the changing time and the longest wait by which they were filled, or says why no connections are shown.
+- Every sheet of paper has its table's title, note and column headings, on A4 and on Letter. Each row is printed once and whole, each table starts a new sheet, and no sheet is blank.
+- A changing time over the longest wait is allowed. Each pair of routes then says "can't work", and a warning says why.
+- A rider needs the full changing time even if their own bus goes on as the other route.
+- Undo is shared among tabs. **It has a limit:** if several links open in the same instant, one link's plan may miss the history.
 
 These are **proved** for every plan:
 
@@ -71,7 +72,6 @@ How a printout looks, beyond being complete, was checked by eye.
 - The town is made up, and its driving times are fixed. Each route is a loop from the square, and a bus rests there for as long as the route that it has just run asks.
 - A link lets buses change routes, and doesn't make them. Each departure goes to the linked bus that has been ready for longest, and a tie to the earlier letter.
 - A bus may leave in the minute that its rest ends, and exactly the changing time is enough.
-- A rider needs the changing time even if their own bus goes on as the other route.
 - A wait that's over the longest wait isn't a connection.
 - A bus that leaves before the rider arrives isn't a near miss, so the page gives the wait for the next one.
 - A departure keeps its minute when the frequency changes, and is shown as the first of its hour. So :41 shows as 11 on a route that runs every 30 minutes, and as 1 on one that runs every 20.
