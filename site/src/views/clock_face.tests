@@ -1,5 +1,7 @@
 import json
+import math { pi }
 import test_tabs { css, open_tab }
+import ../drawing/geometry { Point }
 import ../rules/plan { Plan }
 import ./helpers { open_plan, uneven_plan }
 
@@ -167,4 +169,37 @@ test "riders who need longer to change than they'll wait aren't said to be minut
   for _ in 0..2 { tab.click("Longest wait: more") }
   expect tab.texts(css(".pairings b"))[0] == "3 min short"
   expect not tab.has_text(css("main"), "Nothing can connect")
+}
+
+// This is halfway from the middle of route 3's "00" to its right edge.
+const off_center = Point { x: 7.5, y: -98.0 }
+
+test "a departure that's pressed off center and nudged stays where it is" {
+  tab = open_tab("/")
+  tab.point_at(css(".dial"), off_center.x, off_center.y)
+  tab.pointer_down()
+  tab.point_at(css(".dial"), off_center.x, off_center.y + 1.2)
+  tab.pointer_up()
+  expect tab.value("Route 3 departure") == "0" and tab.is_disabled("Undo")
+}
+
+// Where a point ends up if it's turned clockwise about the middle of the clock.
+fn turned(point: Point, degrees: F64) -> Point {
+  angle = degrees * pi / 180.0
+  Point {
+    x: point.x * angle.cos() - point.y * angle.sin(),
+    y: point.x * angle.sin() + point.y * angle.cos(),
+  }
+}
+
+test "a departure that's pressed off center and turned by 18 degrees moves 3 minutes" {
+  tab = open_tab("/")
+  tab.point_at(css(".dial"), off_center.x, off_center.y)
+  tab.pointer_down()
+  end = turned(off_center, 18.0)
+  tab.point_at(css(".dial"), end.x, end.y)
+  tab.pointer_up()
+  expect tab.value("Route 3 departure") == "3"
+  tab.click("Undo")
+  expect tab.value("Route 3 departure") == "0" and tab.is_disabled("Undo")
 }
