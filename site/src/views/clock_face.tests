@@ -1,8 +1,9 @@
 import json
 import math { pi }
+import random
 import test_tabs { css, open_tab }
 import ../drawing/geometry { Point }
-import ../rules/plan { Plan }
+import ../rules/plan { MinutePast, Plan }
 import ./helpers { open_plan, uneven_plan }
 
 with test_tabs
@@ -202,4 +203,61 @@ test "a departure that's pressed off center and turned by 18 degrees moves 3 min
   expect tab.value("Route 3 departure") == "3"
   tab.click("Undo")
   expect tab.value("Route 3 departure") == "0" and tab.is_disabled("Undo")
+}
+
+// Takes hold of one of a route's marks, near its edge, and turns the pointer by some minutes. The
+// seed picks the mark, the side that's held and how far from the middle the pointer ends up.
+fn turn_by(tab: test_tabs.BrowserTab, route: Route, minutes: F64, seed: Int) {
+  var rng = random.new(seed)
+  marks = tab.texts(css(".route-{route.number} .departure"))
+  middle = dial.on_ring(route, marks[rng.below(marks.size)].to_int() else panic("no minute"))
+  side = turned(Point { x: 13.0, y: 0.0 }, rng.float() * 360.0)
+  held = Point { x: middle.x + side.x, y: middle.y + side.y }
+  tab.point_at(css(".dial"), held.x, held.y)
+  tab.pointer_down()
+  reach = 0.8 + rng.float() * 0.4
+  for share in [0.5, 1.0] {
+    point = turned(held, minutes * 6.0 * share)
+    tab.point_at(css(".dial"), point.x * reach, point.y * reach)
+  }
+
+  tab.pointer_up()
+}
+
+// Routes 1 and 3 have kept a minute from a lower frequency, so it isn't the one that's shown. Route
+// 1 has marks at the top and the bottom of the clock, where an angle may wrap round.
+fn plan_to_turn() -> Plan {
+  uneven_plan()
+    .after([:headway(:riverside, 30), :leaves_at(:riverside, 30), :leaves_at(:station, 58)])
+}
+
+test "wherever a departure is held, turning it by under half a minute changes nothing" {
+  set_time_limit(120s)
+  tab = open_plan(plan_to_turn())
+  tab.resize(each(390, 1280), 1400)
+  at_first = all_stored(tab)
+  for route in Route.all {
+    for seed, minutes in [0.0, 0.0, 0.1, -0.1, 0.4, -0.4] {
+      turn_by(tab, route, minutes, seed + 10 * route.number)
+      expect all_stored(tab) == at_first and tab.is_disabled("Undo")
+    }
+  }
+}
+
+test "wherever a departure is held, it moves as far as it's turned, to the nearest minute" {
+  set_time_limit(120s)
+  route = each(Route.all)
+  service = plan_to_turn().service(route)
+  tab = open_plan(plan_to_turn())
+  turns = [
+    (0.6, 1), (-0.6, -1), (1.4, 1), (-2.6, -3), (7.0, 7), (29.4, 29), (-31.4, -31), (47.6, 48),
+  ]
+  for seed, (minutes, moved) in turns {
+    turn_by(tab, route, minutes, seed + 10 * route.number)
+    minute = MinutePast((service.leaves_at + moved).floor_mod(service.headway))
+    expect tab.stored(:local, "plan")
+      == json.encode(plan_to_turn().after([:leaves_at(route, minute)]))
+    tab.click("Undo")
+    expect tab.stored(:local, "plan") == json.encode(plan_to_turn()) and tab.is_disabled("Undo")
+  }
 }
