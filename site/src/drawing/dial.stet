@@ -16,12 +16,15 @@ pub fn point(minute: F64, radius: F64) -> Point {
   Point { x: radius * angle.sin(), y: -radius * angle.cos() }
 }
 
-// The whole minute that a hand would show if it pointed this way from the middle.
-pub fn minute_toward(x: F64, y: F64) -> Int {
-  (x.atan2(-y) / radians_a_minute).round().to_int_clamped(-30, 30).floor_mod(60)
+// How far a hand turns clockwise between pointing at two points, to the nearest minute. It goes
+// the shorter way round, so a turn back is negative.
+pub fn minutes_turned(from: Point, to: Point) -> Int {
+  angle = (from.x * to.y - from.y * to.x).atan2(from.x * to.x + from.y * to.y)
+  (angle / radians_a_minute).round().to_int_clamped(-30, 30)
 }
 
-expect minute_toward(0.0, -1.0) == 0 and minute_toward(-1.0, 0.0) == 45
+expect minutes_turned(point(58.2, 98.0), point(3.6, 40.0)) == 5
+expect minutes_turned(point(30.3, 98.0), point(29.7, 178.0)) == -1
 
 pub fn on_ring(route: Route, minute: Int) -> Point { point(F64(minute % 60), ring_radius(route)) }
 

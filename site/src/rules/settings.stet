@@ -66,10 +66,22 @@ pub proof fn an_entry_sets_just_its_own_number(
   }
 }
 
-// Departures go round the clock. The other settings stop at their limits.
+// Departures go round the clock. The other settings stop at their limits. A step that ends where
+// it began is no change, since a departure may have kept a later minute than the one that's shown.
 pub fn Setting.step(self, plan: Plan, amount: Int) -> Change? {
-  number = @value_in(plan) + amount
-  @change_to(
-    if self is :leaves_at(route) { number.floor_mod(plan.service(route).headway) } else { number }
-  )
+  // A departure moves by just that many minutes, and if that's none, the plan is left alone.
+  claim if self is :leaves_at(route) {
+    service = plan.service(route)
+    if amount.floor_mod(service.headway) == 0 {
+      result is none
+    } else {
+      result is some(:leaves_at(moved, minute))
+        and moved == route
+        and (minute - service.leaves_at - amount).floor_mod(service.headway) == 0
+    }
+  }
+
+  var number = @value_in(plan) + amount
+  if self is :leaves_at(route) { number = number.floor_mod(plan.service(route).headway) }
+  if number == @value_in(plan) { none } else { @change_to(number) }
 }

@@ -1,6 +1,8 @@
 // A typical hour at the square, with a ring for each route and a thread for each connection.
 import icons { Icon }
+import page
 import ../drawing/dial
+import ../drawing/geometry { Point }
 import ../rules/pairings { Pairing }
 import ../rules/settings { Setting }
 import ../rules/town { Route }
@@ -13,22 +15,31 @@ import ./marks { RouteMark }
 // The pairing whose threads stand out, because the pointer is on it.
 var spotlight: Pairing? = none
 
-data Grip { route: Route, pointer: Int }
+data Grip { route: Route, pointer: Int, start: Point }
 
-// The ring that's being turned, and the pointer that has hold of it.
+// The ring that's being turned, the pointer that has hold of it, and where that took hold.
 var grip: Grip? = none
 
+// Where the pointer is, in pixels from the middle of the clock.
+fn pointed_at(event: PointerEvent) -> Point {
+  face = page.rect(".dial") else panic("the clock is always drawn")
+  Point {
+    x: event.client_x - face.x - face.width / 2.0,
+    y: event.client_y - face.y - face.height / 2.0,
+  }
+}
+
 fn take_hold(route: Route, event: PointerEvent) {
-  if @grip is none and event.button == 0 { @grip = Grip { route, pointer: event.id } }
+  if @grip is none and event.button == 0 {
+    @grip = Grip { route, pointer: event.id, start: pointed_at(event) }
+  }
 }
 
 fn turn(event: PointerEvent) {
   held = @grip else return
   if held.pointer != event.id { return }
-  minute = dial.minute_toward(event.x - event.width / 2.0, event.y - event.height / 2.0)
-  desk.preview(
-    Setting.leaves_at(held.route).change_to(minute % desk.plan.service(held.route).headway)
-  )
+  minutes = dial.minutes_turned(held.start, pointed_at(event))
+  desk.preview(Setting.leaves_at(held.route).step(desk.kept_plan, minutes))
 }
 
 fn let_go(event: PointerEvent) {
