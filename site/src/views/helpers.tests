@@ -1,6 +1,6 @@
 // What the page tests share.
 import json
-import test_tabs { BrowserTab, open_blank_tab }
+import test_tabs { BrowserTab, css, open_blank_tab }
 import ../rules/plan { Plan, Service }
 import ../rules/town { Detour }
 
@@ -11,6 +11,14 @@ pub fn open_plan(plan: Plan) -> BrowserTab {
   tab.visit("/")
   tab
 }
+
+pub fn enter(tab: BrowserTab, field: Str, text: Str) {
+  tab.type(field, text)
+  tab.press("enter")
+}
+
+// What the toasts say, oldest first.
+pub fn messages(tab: BrowserTab) -> List<Text> { tab.texts(css(".toast > span")) }
 
 // No two routes have a setting in common, and none is as it was at first. So a view that reads the
 // wrong route or the wrong setting shows a wrong figure. The routes drive for 29, 27 and 28

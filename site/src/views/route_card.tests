@@ -1,7 +1,7 @@
 import json
 import test_tabs { css, open_tab, wait }
 import ../rules/plan { Plan }
-import ./helpers { open_plan, uneven_plan }
+import ./helpers { enter, messages, open_plan, uneven_plan }
 
 with test_tabs
 
@@ -56,6 +56,20 @@ test "an entry that isn't a whole number in range is turned down" {
     wait(10s)
     expect tab.count(css(".toast")) == 0
   }
+}
+
+test "a warning shows once however often it's earned, and comes back once it has gone" {
+  tab = open_tab("/")
+  first = "Route 1 rest has to be a whole number from 0 to 15."
+  second = "Route 2 rest has to be a whole number from 0 to 15."
+  for _ in 0..3 { enter(tab, "Route 1 rest", "99") }
+  expect messages(tab) == [first] and tab.value("Route 1 rest") == "4"
+  enter(tab, "Route 2 rest", "99")
+  expect messages(tab) == [first, second]
+  wait(10s)
+  expect messages(tab).is_empty()
+  enter(tab, "Route 1 rest", "99")
+  expect messages(tab) == [first]
 }
 
 test "every control on the cards sets its own part of the plan, and shows it" {

@@ -2,7 +2,7 @@ import json
 import random
 import test_tabs { BrowserTab, css, open_tab, wait }
 import ../rules/plan { LongestWait, Plan }
-import ./helpers { open_plan, uneven_plan }
+import ./helpers { messages, open_plan, uneven_plan }
 
 with test_tabs
 
@@ -88,6 +88,14 @@ test "a link that was cut short leaves the plan alone" {
   tab.visit("/#%7B%22services")
   expect tab.is_checked("Route 1 via Clinic")
   expect tab.is_visible("That link has no plan that can be read, so yours is unchanged.")
+}
+
+test "the notice about an opened link shows once for two links" {
+  tab = open_tab("/")
+  tab.visit(link_to(Plan { links: :all_three }))
+  tab.visit(link_to(Plan { links: :one_and_two }))
+  expect tab.is_checked("Link 1 + 2")
+  expect messages(tab) == ["This is the plan from the link. Undo brings back the one before."]
 }
 
 test "a link carries every setting, and opening it again is nothing to undo" {
