@@ -1,6 +1,7 @@
 import widgets/toasts
 import widgets/tooltips
 import ./rules/town { Route }
+import ./state/notices
 import ./views/clock_face { ClockFace }
 import ./views/day_chart { DayChart }
 import ./views/paperwork { BusDays, Timetables }
@@ -11,6 +12,10 @@ import ./views/scoreboard { Scoreboard }
 import ./views/toolbar { Toolbar }
 import ./views/town_card { TownCard }
 import ./views/town_map { TownMap }
+
+// Every message goes by way of the one function that sees to it that none piles up.
+claim never uses toasts.show except [notices.show]
+claim never uses toasts.show_with_button
 
 view Page() {
   <div class="page" on.keydown.escape={clock_face.cancel_turn()}>

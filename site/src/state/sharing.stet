@@ -2,9 +2,9 @@
 import browser
 import json
 import router
-import widgets/toasts
 import ../rules/plan { Plan }
 import ./desk
+import ./notices
 
 pub action copy_link() {
   skip if running
@@ -12,9 +12,9 @@ pub action copy_link() {
   address = browser.window.location.href
   link = "{address.cut('#').0}#{json.encode(desk.plan).percent_encode()}"
   if await Clipboard.write(link) {
-    toasts.show("A link to this plan is on your clipboard.", kind: :success)
+    notices.show("A link to this plan is on your clipboard.", kind: :success)
   } else {
-    toasts.show("This browser wouldn’t copy the link.", kind: :error)
+    notices.show("This browser wouldn’t copy the link.", kind: :error)
   }
 }
 
@@ -25,12 +25,12 @@ task open_link {
   if shared.is_empty() { return }
   if json.try_decode<Plan>(shared) is some(plan) {
     if plan != desk.plan {
-      toasts.show("This is the plan from the link. Undo brings back the one before.")
+      notices.show("This is the plan from the link. Undo brings back the one before.")
     }
 
     desk.adopt(plan)
   } else {
-    toasts.show("That link has no plan that can be read, so yours is unchanged.", kind: :warning)
+    notices.show("That link has no plan that can be read, so yours is unchanged.", kind: :warning)
   }
 
   // If the plan stayed in the address, a reload would put it back over any later changes.

@@ -1,9 +1,9 @@
 // Controls that show the price of a choice before it's made.
 import icons { Icon }
-import widgets/toasts
 import ../rules/plan { Change }
 import ../rules/settings { Setting }
 import ../state/desk
+import ../state/notices
 import ./marks { Price }
 
 // One of a row of radio buttons, which go in a `Choices`.
@@ -37,7 +37,7 @@ pub view Stepper(setting: Setting, label: Str, name: Str) {
     if typed.trim().to_int() is some(wanted) and setting.change_to(wanted) is some(change) {
       desk.apply([change])
     } else {
-      toasts.show("{name} has to be a whole number from {low} to {high}.", kind: :warning)
+      notices.show("{name} has to be a whole number from {low} to {high}.", kind: :warning)
     }
   }
 

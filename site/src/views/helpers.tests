@@ -17,7 +17,7 @@ pub fn enter(tab: BrowserTab, field: Str, text: Str) {
   tab.press("enter")
 }
 
-// What the toasts say, oldest first.
+// What the toasts say, newest first.
 pub fn messages(tab: BrowserTab) -> List<Text> { tab.texts(css(".toast > span")) }
 
 // No two routes have a setting in common, and none is as it was at first. So a view that reads the

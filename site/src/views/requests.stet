@@ -1,10 +1,10 @@
 // The council's requests. One that has been met keeps its stamp when the plan moves on.
 import icons { Icon }
 import storage
-import widgets/toasts
 import ../rules/advice
 import ../rules/council { Request }
 import ../state/desk
+import ../state/notices
 
 live stamps = storage.slot("stamps", Set<Request>())
 live score = advice.score_of(desk.plan)
@@ -16,7 +16,7 @@ task award_stamps {
 
   for request in @met_now.filter(it => not @stamps.value.has(it)) {
     @stamps.change(it => _ = it.add(request))
-    toasts.show("The council approves: {request.title}.", kind: :success)
+    notices.show("The council approves: {request.title}.", kind: :success)
   }
 }
 

@@ -65,7 +65,7 @@ test "a warning shows once however often it's earned, and comes back once it has
   for _ in 0..3 { enter(tab, "Route 1 rest", "99") }
   expect messages(tab) == [first] and tab.value("Route 1 rest") == "4"
   enter(tab, "Route 2 rest", "99")
-  expect messages(tab) == [first, second]
+  expect messages(tab) == [second, first]
   wait(10s)
   expect messages(tab).is_empty()
   enter(tab, "Route 1 rest", "99")
