@@ -25,6 +25,7 @@ Send route 1 via the clinic, and a fourth bus appears. Link routes 1 + 2, and it
 The owner has settled these:
 
 - Wherever on its mark a departure is held, it moves as far as the pointer turns round the clock, to the nearest minute. A turn of under half a minute changes nothing.
+- A message that's already showing isn't shown again. It goes when it would have gone anyway, and can then come back.
 - A timetable explains its dashes. Its last two columns are headed "Route 2 leaves" and so on, and its note gives the changing time and the longest wait by which they were filled, or says why no connections are shown.
 - Every sheet of paper has its table's title, note and column headings, on A4 and on Letter. Each row is printed once and whole, each table starts a new sheet, and no sheet is blank.
 - A changing time over the longest wait is allowed. Each pair of routes then says "can't work", and a warning says why.

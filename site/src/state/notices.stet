@@ -8,5 +8,7 @@ pub fn show(text: Str, kind: toasts.Kind = :info) {
       and every message in showing { message.0 != added }
   }
 
+  // Only the page knows which are showing, since the clerk can dismiss one or keep it by pointing.
+  if Window.find(".toast > span", "").any(((shown, _)) => shown == text) { return }
   toasts.show(text, kind: kind)
 }
