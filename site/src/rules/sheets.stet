@@ -22,8 +22,8 @@ spec fn are_timetable_headings(route: Route, calls: [Call], headings: [Text]) ->
   headings.size == calls.size + 3
     and headings[0] == "Bus"
     and (every i, call in calls { headings[1 + i] == call.halt.title() })
-    and headings[calls.size + 1] == "For {onward_routes(route).0.number}"
-    and headings[calls.size + 2] == "For {onward_routes(route).1.number}"
+    and headings[calls.size + 1] == "Route {onward_routes(route).0.number} leaves"
+    and headings[calls.size + 2] == "Route {onward_routes(route).1.number} leaves"
 }
 
 // The row for the trip at `at` has its bus, its time at each call, and then its two connections.
@@ -57,12 +57,22 @@ pub fn timetable(roster: Roster, route: Route) -> Sheet {
 
   Sheet {
     title: "Route {route.number}, {route.title}",
-    note: "Every {roster.plan.service(route).headway} minutes. "
-      + "The last two columns give connections at the square, "
-      + "with at least {words.minutes(roster.plan.changing_time)} to change.",
+    note: "Every {roster.plan.service(route).headway} minutes. {connections_note(roster.plan)}",
     headings: timetable_headings(route, calls),
     rows,
   }
+}
+
+fn connections_note(plan: Plan) -> Text {
+  (least, most) = (plan.changing_time, plan.longest_wait)
+  if not plan.can_connect() {
+    return "No connections are shown, "
+      + "since riders need {words.minutes(least)} to change and wait only {most}."
+  }
+
+  span = if least == most { "exactly {words.minutes(most)}" } else { "{least} to {most} minutes" }
+  "The last two columns give the first bus on each other route that leaves the square "
+    + "{span} after you arrive. A dash means that none leaves in that time."
 }
 
 fn timetable_headings(route: Route, calls: [Call]) -> List<Text> {
@@ -70,7 +80,7 @@ fn timetable_headings(route: Route, calls: [Call]) -> List<Text> {
 
   var headings: List<Text> = ["Bus"]
   for call in calls { headings.push(call.halt.title()) }
-  headings + route.others().map(to => "For {to.number}")
+  headings + route.others().map(to => "Route {to.number} leaves")
 }
 
 fn timetable_row(roster: Roster, at: Size, calls: [Call]) -> List<Text> {

@@ -32,7 +32,7 @@ test "a printed connection is the first that the other timetable allows" (plan: 
   roster = Roster(plan)
   sheet = timetable(roster, from)
   for to in from.others() {
-    column = sheet.headings.find("For {to.number}") else panic("no column")
+    column = sheet.headings.find("Route {to.number} leaves") else panic("no column")
     departures = timetable(roster, to).rows.map(row => read_time(row[1]))
     for row in sheet.rows {
       back = read_time(row[row.size - 3])
@@ -59,10 +59,54 @@ test "a bus is idle from the end of its rest to its next trip, until it's done" 
   }
 }
 
-test "a timetable's note gives its own frequency, and the changing time" {
-  roster = Roster(Plan {}.after([:headway(:hillside, 20), :changing_time(1)]))
+// The least and the most minutes that a note says that a rider waits, if it promises anything.
+fn read_span(note: Str) -> (Int, Int)? {
+  span = (try note.cut_text("leaves the square ").1).cut_text(" minute").0
+  match span.words().list() {
+    ["exactly", minutes] => (try minutes.to_int(), try minutes.to_int())
+    [least, "to", most] => (try least.to_int(), try most.to_int())
+    else => panic("no span")
+  }
+}
+
+test "a rider who goes by a timetable's note finds just its connections" (plan: Plan, from: Route) {
+  roster = Roster(plan)
+  sheet = timetable(roster, from)
+  span = read_span(sheet.note)
+  expect (span is none) == sheet.note.contains("No connections are shown")
+  for to in from.others() {
+    column = sheet.headings.find("Route {to.number} leaves") else panic("no column")
+    departures = timetable(roster, to).rows.map(row => read_time(row[1]))
+    for row in sheet.rows {
+      back = read_time(row[row.size - 3])
+      first =
+        departures.first_where(it => span is some((least, most)) and least <= it - back <= most)
+      expect first == if row[column] == "–" { none } else { read_time(row[column]) }
+    }
+  }
+}
+
+test "every changing time and longest wait can be read back from the note" {
+  for changing_time in 0..=10 {
+    for longest_wait in 1..=30 {
+      note = timetable(Roster(Plan { changing_time, longest_wait }), :station).note
+      if changing_time <= longest_wait {
+        expect read_span(note) == (changing_time, longest_wait)
+      } else {
+        expect note.ends_with(
+          "need {changing_time} minutes to change and wait only {longest_wait}."
+        )
+      }
+    }
+  }
+}
+
+test "a timetable's note gives its own frequency, and the minutes that a rider may wait" {
+  roster = Roster(Plan {}.after([:headway(:hillside, 20), :changing_time(1), :longest_wait(1)]))
   expect timetable(roster, :station).note.starts_with("Every 30 minutes. ")
   expect timetable(roster, :hillside).note
-    == "Every 20 minutes. "
-      + "The last two columns give connections at the square, with at least 1 minute to change."
+    == "Every 20 minutes. The last two columns give the first bus on each other route that "
+      + "leaves the square exactly 1 minute after you arrive. "
+      + "A dash means that none leaves in that time."
+  expect connections_note(Plan { changing_time: 0, longest_wait: 1 }).contains(" 0 to 1 minutes ")
 }

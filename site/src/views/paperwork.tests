@@ -1,8 +1,8 @@
-import test_tabs { BoundingBox, css, open_tab }
+import test_tabs { BoundingBox, BrowserTab, css, open_tab }
 import ../rules/plan { Plan, Service }
 import ../rules/roster { Roster }
 import ../rules/town { Detour }
-import ./helpers { open_plan }
+import ./helpers { enter, open_plan }
 
 with test_tabs
 
@@ -10,7 +10,8 @@ test "a timetable has the detour's stop, and only the connection that can be mad
   tab = open_tab("/")
   tab.click("Route 1 via Clinic")
   expect tab.texts(css(".timetables .chosen thead th")).join(", ")
-    == "Bus, Square, Library, Clinic, Chapel, Old Mill, Wharf, Bridge, Square, For 2, For 3"
+    == "Bus, Square, Library, Clinic, Chapel, Old Mill, Wharf, Bridge, Square, "
+      + "Route 2 leaves, Route 3 leaves"
   expect tab.texts(css(".timetables .chosen tbody tr:nth-child(2) > *")).join(" ")
     == "D 07:30 07:34 07:37 07:41 07:46 07:51 07:55 07:58 08:02 –"
   expect tab.count(css(".timetables .chosen tbody tr")) == 24
@@ -18,6 +19,44 @@ test "a timetable has the detour's stop, and only the connection that can be mad
   tab.click(css("[role=tab]", text: "3 Station"))
   expect tab.texts(css(".timetables .chosen tbody tr:last-child > *")).join(" ")
     == "B 18:30 18:34 18:38 18:42 18:45 18:49 18:53 – –"
+}
+
+fn shown_note(tab: BrowserTab) -> Text { tab.texts(css(".timetables .chosen p")).join("|") }
+
+// The first trip's return to the square, and its two connections.
+fn first_changes(tab: BrowserTab) -> List<Text> {
+  tab.texts(css(".timetables .chosen tbody tr:first-child > :nth-last-child(-n + 3)"))
+}
+
+test "the note explains the dash for a bus that leaves a minute past the longest wait" {
+  tab = open_tab("/")
+  enter(tab, "Longest wait", "6")
+  expect shown_note(tab)
+    == "Every 30 minutes. The last two columns give the first bus on each other route that "
+      + "leaves the square 3 to 6 minutes after you arrive. "
+      + "A dash means that none leaves in that time."
+  expect first_changes(tab) == ["07:25", "–", "07:30"]
+
+  enter(tab, "Longest wait", "7")
+  expect shown_note(tab).contains("the square 3 to 7 minutes after")
+  expect first_changes(tab) == ["07:25", "07:32", "07:30"]
+}
+
+test "the note says when there's just one minute to connect in, and when there's none" {
+  tab = open_tab("/")
+  enter(tab, "Changing time", "5")
+  enter(tab, "Longest wait", "5")
+  for (route, changes) in [("2 Hillside", "07:23 – –"), ("1 Riverside", "07:25 – 07:30")] {
+    tab.click(css("[role=tab]", text: route))
+    expect shown_note(tab).contains("leaves the square exactly 5 minutes after you arrive")
+    expect first_changes(tab).join(" ") == changes
+  }
+
+  enter(tab, "Changing time", "8")
+  expect shown_note(tab)
+    == "Every 30 minutes. "
+      + "No connections are shown, since riders need 8 minutes to change and wait only 5."
+  expect first_changes(tab) == ["07:25", "–", "–"]
 }
 
 test "a bus's day shows its idle time, and gives way when the bus is no longer needed" {
