@@ -1,13 +1,25 @@
 #!/usr/bin/env python3
 """Checks two things in the built site that a page test can't see: that the Print button asks the
-browser to print, and that each timetable and each bus's day starts a new sheet of paper."""
-import base64, contextlib, functools, http.server, json, os, re, shutil, signal, subprocess, sys
-import tempfile, threading, time, urllib.parse
+browser to print, and what's on each sheet of paper, which it reads back from a PDF."""
+import base64, collections, contextlib, functools, http.server, itertools, json, os, shutil, signal
+import subprocess, sys, tempfile, threading, time, urllib.parse
 
-# Three timetables and three buses' days. Each has 7 rows, so two would fit on a sheet if they ran on.
-SHORT_PLAN = {"services": [{"headway": 60}] * 3, "first_hour": 9, "last_hour": 16}
-SHEETS = 6
-ROWS = SHEETS * 7
+sys.dont_write_bytecode = True
+import pdf_text
+
+PAPERS = {"A4": (8.27, 11.69), "Letter": (8.5, 11)}
+ROUTES = ["Route 1, Riverside", "Route 2, Hillside", "Route 3, Station"]
+LONG_DAY = {"first_hour": 5, "last_hour": 23}
+DETOURS = ["riverside_clinic", "riverside_supermarket", "hillside_clinic", "hillside_school",
+           "station_school", "station_supermarket"]
+
+# The tables as the page has them, which the page tests compare with the rules.
+Table = collections.namedtuple("Table", "title note headings rows")
+READ_TABLES = """[...document.querySelectorAll('.sheet')].map(sheet => {
+  const texts = (within, selector) => [...within.querySelectorAll(selector)].map(it => it.textContent)
+  const rows = [...sheet.querySelectorAll('tbody tr')].map(row => texts(row, ':scope > *'))
+  return [texts(sheet, 'h3')[0], texts(sheet, 'p')[0], texts(sheet, 'thead th'), rows]
+})"""
 
 
 class QuietHandler(http.server.SimpleHTTPRequestHandler):
@@ -57,12 +69,100 @@ def chromium_tab():
             browser.wait()
 
 
+def expect(found, wanted, what):
+    if found != wanted:
+        sys.exit(f"{what}: found {found!r}, and wanted {wanted!r}.")
+
+
+def without_spaces(texts):
+    return "".join("".join(texts).split())
+
+
+def lines_of(page):
+    """Returns each line's baseline, size and text, from the top down."""
+    runs = sorted(page, key=lambda run: (-round(run.y, 1), run.left))
+    lines = [list(line) for _, line in itertools.groupby(runs, lambda run: round(run.y, 1))]
+    return [(line[0].y, line[0].size, without_spaces(run.text for run in line)) for line in lines]
+
+
+def rows_on(page, table, where):
+    """Checks that a sheet begins with the table's title, note and headings, and returns the rest."""
+    lines = collections.deque(lines_of(page))
+    above = None
+
+    def take(wanted):
+        nonlocal above
+        text = ""
+        while lines and len(text) < len(wanted):
+            above, _, line = lines.popleft()
+            text += line
+        return text
+
+    title, note, headings = map(without_spaces, [table.title, table.note, table.headings])
+    expect(take(title), title, f"{where}, title")
+    expect(take(note), note, f"{where}, note")
+
+    # A heading that wraps puts its words out of order.
+    expect(sorted(take(headings)), sorted(headings), f"{where}, headings")
+    expect(bool(lines), True, f"{where}, has a row")
+    for y, size, text in lines:
+        expect(above - y >= size, True, f"{where}, {text} is clear of the line above")
+        above = y
+    return [text for _, _, text in lines]
+
+
+def check_printout(tables, pdf, where):
+    """Checks that the sheets have each table's rows in turn, once and whole, under that table's own
+    title, note and headings, and nothing else. Returns how many sheets each table took."""
+    pages = collections.deque(enumerate(pdf_text.read_pages(pdf), 1))
+    sheets = collections.Counter()
+    for table in tables:
+        rows = []
+        while pages and len(rows) < len(table.rows):
+            number, page = pages.popleft()
+            rows += rows_on(page, table, f"{where}, sheet {number}")
+            sheets[table.title] += 1
+        expect(rows, [without_spaces(row) for row in table.rows], f"{where}, rows of {table.title}")
+    expect(len(pages), 0, f"{where}, sheets left over")
+    return sheets
+
+
+def check_plans(print_plan):
+    # Each table has 7 rows, so two would fit on a sheet if they ran on.
+    tables, printouts = print_plan({"services": [{"headway": 60}] * 3, "first_hour": 9, "last_hour": 16})
+    expect([len(it.rows) for it in tables], [7] * 6, "A short day's rows")
+    expect([sheets.total() for sheets in printouts], [6, 6], "A short day's sheets")
+
+    tables, printouts = print_plan({"services": [{"headway": 15}, {"leaves_at": 2}, {}]})
+    expect([row[1] for row in tables[0].rows],
+           [f"{hour:02}:{minute:02}" for hour in range(7, 19) for minute in (0, 15, 30, 45)],
+           "Route 1 every 15 minutes")
+    expect([sheets[ROUTES[0]] for sheets in printouts], [2, 2], "Route 1's sheets")
+
+    services = [{"headway": 20, "rest": 0, "leaves_at": minute} for minute in (0, 5, 10)]
+    tables, _ = print_plan({"services": services, "links": "all_three", **LONG_DAY})
+    expect({it.title: len(it.rows) for it in tables},
+           {**dict.fromkeys(ROUTES, 54), "Bus A": 41, "Bus B": 41, "Bus C": 40, "Bus D": 40},
+           "Four long days")
+    expect([tables[3].rows[-1][:2], tables[6].rows[-1][:2]],
+           [["2 Hillside", "22:45"], ["1 Riverside", "22:40"]], "The last trips of buses A and D")
+
+    # No plan has more trips, stops or buses.
+    tables, _ = print_plan({"services": [{"headway": 10, "rest": 15}] * 3, "detours": DETOURS, **LONG_DAY})
+    expect([len(it.rows) for it in tables[:3]], [108] * 3, "The busiest plan's rows")
+
+    # As the day gets longer, some tables just fill a sheet, and some just run over.
+    services = [{"headway": 30}, {"headway": 20, "rest": 0}, {"headway": 15, "rest": 0}]
+    for last_hour in range(16, 24):
+        print_plan({"services": services, "links": "two_and_three", "first_hour": 5, "last_hour": last_hour})
+
+
 def main():
     signal.signal(signal.SIGALRM, lambda *_: sys.exit("Chromium stopped answering."))
-    signal.alarm(180)
+    signal.alarm(300)
     with chromium_tab() as send:
         def evaluate(expression):
-            reply = send("Runtime.evaluate", expression=expression)
+            reply = send("Runtime.evaluate", expression=expression, returnByValue=True)
             if "exceptionDetails" in reply:
                 sys.exit(f"`{expression}` threw {reply['result']}")
             return reply["result"].get("value")
@@ -74,18 +174,26 @@ def main():
                     sys.exit(f"`{condition}` never became true.")
                 time.sleep(0.1)
 
-        link = serve(os.environ["SITE"]) + "#" + urllib.parse.quote(json.dumps(SHORT_PLAN))
-        send("Page.navigate", url=link)
-        wait_for(f"document.querySelectorAll('.sheet tbody tr').length == {ROWS}")
+        def print_plan(plan):
+            """Checks a plan's printout on each paper. Returns its tables, and their sheets on each."""
+            evaluate(f"location.hash = '{urllib.parse.quote(json.dumps(plan))}'")
+
+            # The page takes the plan out of the address once it has opened it.
+            wait_for("location.hash == ''")
+            tables = [Table(*it) for it in evaluate(READ_TABLES)]
+            printouts = []
+            for paper, (width, height) in PAPERS.items():
+                pdf = send("Page.printToPDF", paperWidth=width, paperHeight=height, generateTaggedPDF=False)
+                printouts.append(check_printout(tables, base64.b64decode(pdf["data"]), f"{plan} on {paper}"))
+            return tables, printouts
+
+        send("Page.navigate", url=serve(os.environ["SITE"]))
+        wait_for("document.querySelector('.sheet') != null")
+        check_plans(print_plan)
 
         evaluate("var timesPrinted = 0; window.print = () => { timesPrinted++ }")
         evaluate("[...document.querySelectorAll('button')].find(it => it.innerText == 'Print').click()")
         wait_for("timesPrinted == 1")
-
-        pdf = base64.b64decode(send("Page.printToPDF")["data"])
-        sheets = len(re.findall(rb"/Type\s*/Page\b", pdf))
-        if sheets != SHEETS:
-            sys.exit(f"The printout has {sheets} sheets of paper, and should have {SHEETS}.")
 
 
 main()

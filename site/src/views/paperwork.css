@@ -23,7 +23,11 @@ header :global([role="tablist"]) { flex-wrap: wrap; gap: 0 12px; }
 @media print {
   .panel { display: block; padding: 0; border: 0; background: none; }
   .panel > header { display: none; }
-  .sheet { break-after: page; }
+
+  /* A browser repeats a table's header on each sheet of paper that the table runs on to. So the
+     title and note are the header of an outer table, whose one cell holds the real one. */
+  .sheet { display: table; width: 100%; break-after: page; }
+  .sheet hgroup { display: table-header-group; break-inside: avoid; }
   .bus-days .sheet:last-child { break-after: auto; }
   .sheet h3 { font-size: 18pt; }
   .times :global(:is(th, td)) { padding: 3pt 4pt; font-size: 9pt; }

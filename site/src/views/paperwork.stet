@@ -76,8 +76,10 @@ view SheetTable(sheet: Sheet) {
   live lines = List.filled_by(sheet.rows.size, i => Line { number: i, cells: sheet.rows[i] })
   live table = data_table.table(@lines, line => "{line.number}", @columns, is_paged: false)
 
-  <h3>{sheet.title}</h3>
-  <p class="hint">{sheet.note}</p>
+  <hgroup>
+    <h3>{sheet.title}</h3>
+    <p class="hint">{sheet.note}</p>
+  </hgroup>
   <data_table.Table table={@table} label={sheet.title} cards={false} class="times">
     // The table's own body draws only the rows that are in view, and paper needs them all.
     view body() {

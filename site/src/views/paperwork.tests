@@ -116,7 +116,7 @@ test "the busiest plan prints all 108 trips of each route, and all 15 buses' day
   wanted = Route.all.map(route => sheets.timetable(roster, route))
     + List.filled_by(15, bus => sheets.bus_day(roster, bus))
   expect tab.texts(css(".sheet h3")) == wanted.map(sheet => sheet.title)
-  expect tab.texts(css(".sheet > p")) == wanted.map(sheet => sheet.note)
+  expect tab.texts(css(".sheet p")) == wanted.map(sheet => sheet.note)
   expect tab.texts(css(".sheet thead th")) == wanted.flat_map(sheet => sheet.headings)
   expect tab.texts(css(".sheet tbody tr > *"))
     == wanted.flat_map(sheet => sheet.rows.flat_map(row => row))
