@@ -17,7 +17,7 @@ Send route 1 via the clinic, and a fourth bus appears. Link routes 1 + 2, and it
 - **Set** detours, frequencies, rests, departures and links on the cards. A tag on a control gives its price in buses before you press it. You can also click a detour on the map, or drag a departure round the clock, which Escape calls off.
 - **Run the day** to watch the buses go round.
 - **The council** has five puzzles, and **the scheduler** looks for better links and times if you're stuck.
-- **Print** gives a timetable for every route and a day for every bus, each starting a new sheet.
+- **Print** gives a timetable for every route and a day for every bus, on sheets that can be handed out or pinned up by themselves.
 - The plan is saved in the browser, and **Copy link** shares it. Undo takes back the last 1,000 changes to it, even Start over or an opened link, in any tab and after a reload.
 
 ## The rules
@@ -25,7 +25,7 @@ Send route 1 via the clinic, and a fourth bus appears. Link routes 1 + 2, and it
 The owner has settled these:
 
 - Wherever on its mark a departure is held, it moves as far as the pointer turns round the clock, to the nearest minute. A turn of under half a minute changes nothing.
-- A message that's already showing isn't shown again. It goes when it would have gone anyway, and can then come back.
+- A message that's already showing isn't shown again.
 - A timetable explains its dashes. Its last two columns are headed "Route 2 leaves" and so on, and its note gives the changing time and the longest wait by which they were filled, or says why no connections are shown.
 - Every sheet of paper has its table's title, note and column headings, on A4 and on Letter. Each row is printed once and whole, each table starts a new sheet, and no sheet is blank.
 - A changing time over the longest wait is allowed. Each pair of routes then says "can't work", and a warning says why.
@@ -49,20 +49,24 @@ These are **proved** for every plan:
 - The scheduler's advice has the figures of the plan that it leads to, saves a bus or adds a connection, and changes only links and departure times. How it counts those figures is only tested.
 - A headline such as "3 extra minutes cost a whole bus" never counts fewer minutes than one route has gained. Its wording and its buses are only tested.
 - A number that the clerk types is accepted just within its stated limits, and moves none of the other typed numbers.
+- A departure that's stepped or turned by some minutes moves by just that many, and one that ends where it began leaves the plan alone. Measuring the pointer's turn is only tested.
 - Undo's history keeps the last 1,000 plans that it's given, and gives them back in order. That every change reaches it, and that it's saved, are only tested.
 
-**The proofs stop** at the values and text that the functions in rules/ return. They say nothing about what a view passes to those or draws from them, or about a call that panics. They take the town's minutes in town.stet as given. `stet prove` lists a few functions as assumed to return, each of which the code calls wherever its claim does.
+It's also proved that the page only shows a message after it has looked for that text among the toasts, and not found it. That the look finds them, and that a new message does show, are only tested.
+
+The other **proofs stop** at the values and text that the functions in rules/ return. They say nothing about what a view passes to those or draws from them, or about a call that panics. They take the town's minutes in town.stet as given. `stet prove` lists a few functions as assumed to return, each of which the code calls wherever its claim does.
 
 These are **only tested**:
 
-- That the sheets reach the paper. Tests read back every cell of the busiest plan under the print styles, which is 108 trips on each route and 15 buses, and check that no table is cut off. A script presses Print in the built site, and counts the sheets of a short plan's PDF.
+- That the sheets reach the paper. Tests read back every cell of the busiest plan under the print styles, which is 108 trips on each route and 15 buses, and check that no table is cut off. A script presses Print in the built site, and reads back each sheet of twelve plans' PDFs, on A4 and on Letter. It's the browser that repeats a title and note on later sheets, so another browser may differ.
+- That a timetable's note gives the minutes by which its connections were chosen. It's read back for every changing time and longest wait, and on generated plans the connections are worked out again from the note alone.
 - The town's minutes and names, that a place is halfway along its detour, the buses' letters, and the sheets' titles, notes and idle times. Tests also read the sheets of generated plans back as text, and check the trips, rests and connections again from that alone.
 - All that the page draws, and the rest of what it says: the map, the clock and its mark for a late rest, the chart, the totals, the price tags, and the sentences about a change and about why each bus is needed.
 - That each control on the cards sets and shows its own part of the plan.
 - That the scheduler finds the best plan. On generated plans, its quick count is compared with the roster, and its advice with a search of every link and timing.
 - That making up the minutes that a pair of routes is short gives it a connection.
 - Saving, sharing, and undoing across reloads and tabs.
-- Dragging, and that a drag saves nothing until it's let go.
+- Dragging, from all sides of a mark, and that a drag saves nothing until it's let go.
 - The council's conditions, and that each of its requests can be met.
 
 These are **checked as the page runs**: that the settings in a saved plan or a link are in range, and any index or sum that the compiler couldn't prove safe.
@@ -77,12 +81,13 @@ How a printout looks, beyond being complete, was checked by eye.
 - A wait that's over the longest wait isn't a connection.
 - A bus that leaves before the rider arrives isn't a near miss, so the page gives the wait for the next one.
 - A departure keeps its minute when the frequency changes, and is shown as the first of its hour. So :41 shows as 11 on a route that runs every 30 minutes, and as 1 on one that runs every 20.
+- Repeating a message doesn't make it stay longer. Once it has gone, it can come back.
 - The council stamps any plan that the clerk keeps, even one from a link, and neither Undo nor Start over takes a stamp back.
 - No bus leaves at or after the day's end, but those that are out finish their trips.
 - The clock and the totals show a typical hour. The day's last arrivals may have nothing to meet, which the timetables show.
 
 ## The code
 
-In site/src, rules/ has the plain functions and their claims. Start with plan.stet, trips.stet, roster.stet and transfers.stet. drawing/ has the geometry, state/ has the shared vars, and views/ has the panels, each with its styles and page tests. test/ has the script that prints the built site.
+In site/src, rules/ has the plain functions and their claims. Start with plan.stet, trips.stet, roster.stet and transfers.stet. drawing/ has the geometry, state/ has the shared vars, and views/ has the panels, each with its styles and page tests. test/ has the script that prints the built site, and its reader for PDFs.
 
 The page uses Stet's look, data_table, tabs, toasts, tooltips and icons. It leaves out dialog, since Start over can be undone and needs no question, and shortcuts, since the only key of its own is Escape. It leaves out undo too, whose history can't be saved. The map is always shown whole, so it isn't zoomable.
