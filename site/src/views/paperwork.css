@@ -13,7 +13,7 @@ header :global([role="tablist"]) { flex-wrap: wrap; gap: 0 12px; }
 .times :global(:is(th, td)) { max-width: none; height: auto; padding: 5px 8px; font-size: 0.82rem; }
 .timetables .times :global(td:is(:nth-child(2), :nth-last-child(3))) { font-weight: 700; }
 .timetables .times :global(td:nth-last-child(-n + 2)) { font-style: italic; }
-.timetables .times :global(th:nth-last-child(-n + 2)) { white-space: normal; }
+.timetables .times :global(th:nth-last-child(-n + 2)) { min-width: 5.5em; white-space: normal; }
 
 @media screen {
   .sheet:not(.chosen) { display: none; }
