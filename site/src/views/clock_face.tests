@@ -172,16 +172,20 @@ test "riders who need longer to change than they'll wait aren't said to be minut
   expect not tab.has_text(css("main"), "Nothing can connect")
 }
 
-// This is halfway from the middle of route 3's "00" to its right edge.
-const off_center = Point { x: 7.5, y: -98.0 }
-
 test "a departure that's pressed off center and nudged stays where it is" {
   tab = open_tab("/")
-  tab.point_at(css(".dial"), off_center.x, off_center.y)
-  tab.pointer_down()
-  tab.point_at(css(".dial"), off_center.x, off_center.y + 1.2)
-  tab.pointer_up()
-  expect tab.value("Route 3 departure") == "0" and tab.is_disabled("Undo")
+  for (route, minute) in [(Route.station, 0), (:hillside, 2), (:riverside, 0)] {
+    middle = dial.on_ring(route, minute)
+
+    // These are halfway to the mark's edges, and a pixel is about 1.2.
+    for aside in [7.5, -7.5] {
+      tab.point_at(css(".dial"), middle.x + aside, middle.y)
+      tab.pointer_down()
+      tab.point_at(css(".dial"), middle.x + aside, middle.y + 1.2)
+      tab.pointer_up()
+      expect tab.value("Route {route.number} departure") == "{minute}" and tab.is_disabled("Undo")
+    }
+  }
 }
 
 // Where a point ends up if it's turned clockwise about the middle of the clock.
@@ -195,6 +199,7 @@ fn turned(point: Point, degrees: F64) -> Point {
 
 test "a departure that's pressed off center and turned by 18 degrees moves 3 minutes" {
   tab = open_tab("/")
+  off_center = Point { x: 7.5, y: -98.0 }
   tab.point_at(css(".dial"), off_center.x, off_center.y)
   tab.pointer_down()
   end = turned(off_center, 18.0)
