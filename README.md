@@ -52,7 +52,7 @@ These are **proved** for every plan:
 - A departure that's stepped or turned by some minutes moves by just that many, and one that ends where it began leaves the plan alone. Measuring the pointer's turn is only tested.
 - Undo's history keeps the last 1,000 plans that it's given, and gives them back in order. That every change reaches it, and that it's saved, are only tested.
 
-It's also proved that the page only shows a message after it has looked for that text among the toasts, and not found it. That the look finds them, and that a new message does show, are only tested.
+It's also proved that a toast is only added after the page has looked for its text among those that are showing, and not found it. That the look finds them, and that a new message does show, are only tested.
 
 The other **proofs stop** at the values and text that the functions in rules/ return. They say nothing about what a view passes to those or draws from them, or about a call that panics. They take the town's minutes in town.stet as given. `stet prove` lists a few functions as assumed to return, each of which the code calls wherever its claim does.
 
