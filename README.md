@@ -32,6 +32,19 @@ The owner has settled these:
 - A rider needs the full changing time even if their own bus goes on as the other route.
 - Undo is shared among tabs. **It has a limit:** if several links open in the same instant, one link's plan may miss the history.
 
+And these, about the rushes:
+
+- The morning rush starts at 5 to 8 o'clock, and the afternoon one at 14 to 18. Each lasts 0 to 3 whole hours, and is cut to the day's hours. At first they're 7 to 9 and 15 to 17. A trip is in a rush if it leaves the square at or after its start and before its end.
+- A route's rush frequency is Same, or a shorter one on offer that divides its usual one. **A rush only adds departures,** in step with the usual ones. If the usual frequency changes and the rush one no longer fits, it goes back to Same, in the same step of Undo.
+- A detour that's on runs All day, Rush only or Outside the rush, and switching it on gives All day. **A trip takes just the detours that run when it leaves the square,** and its stop times, rest and connections follow from that road. A place is served if any trip calls there.
+- A plan *varies* if it has a rush frequency or a part-day detour. Then the totals add connections a day, out of two for every trip, and the chart marks the rushes. **The rushes make no difference to a plan that doesn't vary.** One fleet runs the whole day.
+- The clock can be set to any of the day's hours, and is at 12 at first. It, its six pairs and the hourly connections show what really happens in that hour. The hour isn't part of the plan.
+- A route's card gives its driving and rest for the rush too, where their sum or the frequency differs.
+- A timetable has a column for each place that any of its trips calls at, and the other trips say "no stop" there. Its note gives any rush frequency, with each rush that isn't empty. A bus's day names each trip's detours in the order driven.
+- The scheduler counts connections a day if the plan varies, and otherwise noon's. It finds the best of all links and departure times, changes nothing else, and answers within 3 seconds.
+- The council counts the whole fleet, but only usual frequencies, all-day detours and noon's connections.
+- Plans, histories and links from before the rushes open with the first rush settings. A link with an impossible setting is refused as unreadable.
+
 These are **proved** for every plan:
 
 - A route's driving time is its direct time, plus the minutes of its own detours that are switched on. A bus calls at just that route's stops and detours, and a stop is delayed by just the detours before it.
