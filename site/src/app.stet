@@ -7,6 +7,7 @@ import ./views/day_chart { DayChart }
 import ./views/paperwork { BusDays, Timetables }
 import ./views/requests { Requests }
 import ./views/route_card { RouteCard }
+import ./views/rush_card { RushCard }
 import ./views/scheduler { Scheduler }
 import ./views/scoreboard { Scoreboard }
 import ./views/toolbar { Toolbar }
@@ -39,6 +40,7 @@ view Page() {
       <div class="settings">
         for route in Route.all { <RouteCard route={route}/> }
         <TownCard/>
+        <RushCard/>
       </div>
       <div class="day"><DayChart/></div>
       <div class="paperwork"><Timetables/><BusDays/></div>

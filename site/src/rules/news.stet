@@ -18,6 +18,10 @@ pub fn changes_between(before: Plan, after: Plan) -> List<Change> {
   wanted.push(:longest_wait(after.longest_wait))
   wanted.push(:first_hour(after.first_hour))
   wanted.push(:last_hour(after.last_hour))
+  wanted.push(:morning_start(after.morning_start))
+  wanted.push(:morning_hours(after.morning_hours))
+  wanted.push(:afternoon_start(after.afternoon_start))
+  wanted.push(:afternoon_hours(after.afternoon_hours))
   wanted.filter(change => before.after([change]) != before)
 }
 
@@ -39,6 +43,10 @@ fn sentence(change: Change) -> Text {
     :longest_wait(minutes) => "Riders wait up to {words.minutes(minutes)}."
     :first_hour(hour) => "The day starts at {words.time_of_day(hour * 60)}."
     :last_hour(hour) => "The day ends at {words.time_of_day(hour * 60)}."
+    :morning_start(hour) => "The morning rush starts at {words.time_of_day(hour * 60)}."
+    :morning_hours(hours) => "The morning rush lasts {words.hours(hours)}."
+    :afternoon_start(hour) => "The afternoon rush starts at {words.time_of_day(hour * 60)}."
+    :afternoon_hours(hours) => "The afternoon rush lasts {words.hours(hours)}."
   }
 }
 

@@ -34,6 +34,10 @@ test describe {
   [:changing_time(2)]               => "Riders need 2 minutes to change."
   [:longest_wait(12)]               => "Riders wait up to 12 minutes."
   [:first_hour(6), :last_hour(22)]  => "The day starts at 06:00. The day ends at 22:00."
+  [:morning_start(6)]               => "The morning rush starts at 06:00."
+  [:morning_hours(1)]               => "The morning rush lasts 1 hour."
+  [:afternoon_start(18)]            => "The afternoon rush starts at 18:00."
+  [:afternoon_hours(0)]             => "The afternoon rush lasts 0 hours."
 }
 
 test "the reason for a bus names the ones that are busy when it's called out" {

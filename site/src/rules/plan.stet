@@ -13,6 +13,9 @@ pub type ChangingTime = Int where 0 <= it <= 10
 pub type LongestWait = Int where 1 <= it <= 30
 pub type FirstHour = Int where 5 <= it <= 9
 pub type LastHour = Int where 16 <= it <= 23
+pub type MorningHour = Int where 5 <= it <= 8
+pub type AfternoonHour = Int where 14 <= it <= 18
+pub type RushHours = Int where 0 <= it <= 3
 
 // How one route is run. A bus takes its `rest` at the square, after each trip on the route.
 pub data Service { headway: Headway = 30, rest: Rest = 4, leaves_at: MinutePast = 0 }
@@ -60,6 +63,10 @@ pub data Plan {
   longest_wait: LongestWait = 10,
   first_hour: FirstHour = 7,
   last_hour: LastHour = 19,
+  morning_start: MorningHour = 7,
+  morning_hours: RushHours = 2,
+  afternoon_start: AfternoonHour = 15,
+  afternoon_hours: RushHours = 2,
 }
 
 pub Service is Json
@@ -71,6 +78,35 @@ pub fn Plan.service(self, route: Route) -> edit Service { @services[Int(route)] 
 // Buses leave the square from `day_start`, up to but not including `day_end`.
 pub fn Plan.day_start(self) -> Int { @first_hour * 60 }
 pub fn Plan.day_end(self) -> Int { @last_hour * 60 }
+
+// A rush runs from `start`, up to but not including `end`.
+pub data Rush { start: Int, end: Int }
+
+// The rushes as they're cut to the day's hours, without any that's then empty.
+pub fn Plan.rushes(self) -> List<Rush> {
+  claim every rush in result { @day_start() <= rush.start < rush.end <= @day_end() }
+  claim every minute in @day_start()..@day_end() {
+    result.any(rush => rush.start <= minute < rush.end) == (@period_at(minute) == :rush)
+  }
+
+  [
+    @cut_to_day(@morning_start, @morning_hours),
+    @cut_to_day(@afternoon_start, @afternoon_hours),
+  ].filter(rush => rush.start < rush.end)
+}
+
+fn Plan.cut_to_day(self, start: Int, hours: Int) -> Rush {
+  Rush { start: max(start * 60, @day_start()), end: min((start + hours) * 60, @day_end()) }
+}
+
+pub type Period = usual | rush
+
+// Whether a trip that leaves the square at this minute is in a rush.
+pub fn Plan.period_at(self, minute: Int) -> Period {
+  is_in_rush = @morning_start * 60 <= minute < (@morning_start + @morning_hours) * 60
+    or @afternoon_start * 60 <= minute < (@afternoon_start + @afternoon_hours) * 60
+  if is_in_rush { :rush } else { :usual }
+}
 
 // Riders who need longer to change than they'll wait never connect, whenever the buses leave.
 pub fn Plan.can_connect(self) -> Bool { @changing_time <= @longest_wait }
@@ -133,6 +169,10 @@ pub type Change =
   | longest_wait(LongestWait)
   | first_hour(FirstHour)
   | last_hour(LastHour)
+  | morning_start(MorningHour)
+  | morning_hours(RushHours)
+  | afternoon_start(AfternoonHour)
+  | afternoon_hours(RushHours)
 
 pub spec fn only_links_and_times(changes: [Change]) -> Bool {
   every change in changes { change is :links(_) | :leaves_at(_, _) }
@@ -167,6 +207,10 @@ fn Plan.after_one(take self, change: Change) -> Plan {
     :longest_wait(minutes) => plan.longest_wait = minutes
     :first_hour(hour) => plan.first_hour = hour
     :last_hour(hour) => plan.last_hour = hour
+    :morning_start(hour) => plan.morning_start = hour
+    :morning_hours(hours) => plan.morning_hours = hours
+    :afternoon_start(hour) => plan.afternoon_start = hour
+    :afternoon_hours(hours) => plan.afternoon_hours = hours
   }
 
   plan

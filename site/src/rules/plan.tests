@@ -26,3 +26,20 @@ test "a saved plan with a setting that's out of range isn't read" {
 test "the clerk is offered every frequency, from the most buses to the fewest" {
   expect headways == List.filled_by(61, minutes => minutes).filter_map(it => Headway.of(it))
 }
+
+test "a rush has the minute that it starts, and not the one that it ends" {
+  periods = [419, 420, 539, 540, 899, 900, 1019, 1020].map(minute => Plan {}.period_at(minute))
+  expect periods == [Period.usual, :rush, :rush, :usual, :usual, :rush, :rush, :usual]
+}
+
+test "a saved plan with a rush that's out of range isn't read" {
+  for (name, low, high) in [
+    ("morning_start", 5, 8), ("afternoon_start", 14, 18), ("morning_hours", 0, 3),
+    ("afternoon_hours", 0, 3),
+  ] {
+    for number in low - 1..=high + 1 {
+      plan = json.try_decode<Plan>("\{\"{name}\":{number}\}")
+      expect (plan is not none) == (low <= number <= high)
+    }
+  }
+}

@@ -1,5 +1,5 @@
 // The numbers in a plan that are typed, or stepped up and down.
-import ./plan { Change, ChangingTime, FirstHour, LastHour, LongestWait, MinutePast, Plan, Rest }
+import ./plan { AfternoonHour, Change, ChangingTime, FirstHour, LastHour, LongestWait, MinutePast, MorningHour, Plan, Rest, RushHours }
 import ./town { Route }
 
 pub type Setting =
@@ -9,6 +9,10 @@ pub type Setting =
   | longest_wait
   | first_hour
   | last_hour
+  | morning_start
+  | morning_hours
+  | afternoon_start
+  | afternoon_hours
 
 pub fn Setting.value_in(self, plan: Plan) -> Int {
   match self {
@@ -18,6 +22,10 @@ pub fn Setting.value_in(self, plan: Plan) -> Int {
     :longest_wait => plan.longest_wait
     :first_hour => plan.first_hour
     :last_hour => plan.last_hour
+    :morning_start => plan.morning_start
+    :morning_hours => plan.morning_hours
+    :afternoon_start => plan.afternoon_start
+    :afternoon_hours => plan.afternoon_hours
   }
 }
 
@@ -29,6 +37,9 @@ pub fn Setting.limits(self) -> (Int, Int) {
     :longest_wait => (1, 30)
     :first_hour => (5, 9)
     :last_hour => (16, 23)
+    :morning_start => (5, 8)
+    :afternoon_start => (14, 18)
+    :morning_hours | :afternoon_hours => (0, 3)
   }
 }
 
@@ -43,6 +54,10 @@ pub fn Setting.change_to(self, number: Int) -> Change? {
     :longest_wait => :longest_wait(try LongestWait.of(number))
     :first_hour => :first_hour(try FirstHour.of(number))
     :last_hour => :last_hour(try LastHour.of(number))
+    :morning_start => :morning_start(try MorningHour.of(number))
+    :morning_hours => :morning_hours(try RushHours.of(number))
+    :afternoon_start => :afternoon_start(try AfternoonHour.of(number))
+    :afternoon_hours => :afternoon_hours(try RushHours.of(number))
   }
 }
 

@@ -26,6 +26,10 @@ pub fn buses(count: Int) -> Text { count.with_noun("bus", "buses") }
 
 pub fn minutes(count: Int) -> Text { count.with_noun("minute", "minutes") }
 
+pub fn hours(count: Int) -> Text { count.with_noun("hour", "hours") }
+
+pub fn span(start: Int, end: Int) -> Text { "{time_of_day(start)} to {time_of_day(end)}" }
+
 pub fn listed(items: [Text]) -> Text {
   if items.size < 2 { return items.join("") }
   "{items[..items.size - 1].join(", ")} and {items[items.size - 1]}"
