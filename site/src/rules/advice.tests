@@ -1,4 +1,7 @@
-test "the quick count agrees with the roster" (plan: Plan) {
+import ./helpers { steady }
+
+test "the quick count of an hour agrees with the roster" (drawn: Plan) {
+  plan = steady(drawn)
   rhythms = pattern.rhythms_of(plan)
   expect score_of(plan) == Score {
     buses: pattern.buses(rhythms, plan.links),
@@ -40,8 +43,9 @@ fn every_score(plan: Plan) -> List<Score> {
   scores
 }
 
-test "the scheduler offers the cheapest and the best connected of all plans" (plan: Plan) {
+test "the scheduler offers the cheapest and the best connected of all plans" (drawn: Plan) {
   set_time_limit(120s)
+  plan = steady(drawn)
   now = score_of(plan)
   scores = every_score(plan)
   cheapest = scores.min_by(it => (it.buses, -it.connections)) else panic("no scores")

@@ -22,7 +22,15 @@ pub fn changes_between(before: Plan, after: Plan) -> List<Change> {
   wanted.push(:morning_hours(after.morning_hours))
   wanted.push(:afternoon_start(after.afternoon_start))
   wanted.push(:afternoon_hours(after.afternoon_hours))
-  wanted.filter(change => before.after([change]) != before)
+  var changes = wanted.filter(change => before.after([change]) != before)
+
+  // A rush frequency may only fit once the usual one has changed, so it can't be tried by itself.
+  for route in Route.all {
+    minutes = after.service(route).rush_headway
+    if minutes != before.service(route).rush_headway { changes.push(:rush_headway(route, minutes)) }
+  }
+
+  changes
 }
 
 pub fn describe(changes: [Change]) -> Text { changes.map(sentence).join(" ") }
@@ -34,6 +42,9 @@ fn sentence(change: Change) -> Text {
       "Route {detour.route.number} {verb} the {detour.place.name}."
     }
     :headway(route, minutes) => "Route {route.number} runs every {minutes} minutes."
+    :rush_headway(route, some(minutes)) =>
+      "Route {route.number} runs every {minutes} minutes in the rush."
+    :rush_headway(route, none) => "Route {route.number} keeps its usual frequency in the rush."
     :rest(route, minutes) => "Route {route.number} rests for {words.minutes(minutes)}."
     :leaves_at(route, minute) => "Route {route.number} leaves at {words.past_the_hour(minute)}."
     :links(:separate) => "No routes are linked."

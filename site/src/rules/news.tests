@@ -28,6 +28,8 @@ test "minutes that one route saves aren't taken off those that cost another a bu
 test describe {
   [:detour(:station_school, false)] => "Route 3 skips the school."
   [:headway(:hillside, 20)]         => "Route 2 runs every 20 minutes."
+  [:rush_headway(:station, 10)]     => "Route 3 runs every 10 minutes in the rush."
+  [:rush_headway(:station, none)]   => "Route 3 keeps its usual frequency in the rush."
   [:rest(:station, 1)]              => "Route 3 rests for 1 minute."
   [:links(:separate)]               => "No routes are linked."
   [:links(:all_three)]              => "All three routes are linked."

@@ -3,7 +3,7 @@
 import json { Json }
 import ./town { Detour, Place, Route, direct_minutes }
 
-// The minutes between departures. Each divides an hour, so that every hour looks like the last.
+// The minutes between departures. Each divides an hour, so departures keep their minutes past it.
 pub type Headway = Int where it is 10 | 15 | 20 | 30 | 60
 pub const headways: List<Headway> = [10, 15, 20, 30, 60]
 
@@ -18,9 +18,29 @@ pub type AfternoonHour = Int where 14 <= it <= 18
 pub type RushHours = Int where 0 <= it <= 3
 
 // How one route is run. A bus takes its `rest` at the square, after each trip on the route.
-pub data Service { headway: Headway = 30, rest: Rest = 4, leaves_at: MinutePast = 0 }
+// With no `rush_headway`, it runs just as often in a rush.
+pub data Service {
+  headway: Headway = 30,
+  rest: Rest = 4,
+  leaves_at: MinutePast = 0,
+  rush_headway: Headway? = none,
+} where fits(rush_headway, headway)
 
-// The first minute of each hour at which a bus leaves the square.
+// A rush frequency has to keep every usual departure, and add some.
+fn fits(rush_headway: Headway?, headway: Headway) -> Bool {
+  if rush_headway is some(minutes) { minutes < headway and headway % minutes == 0 } else { true }
+}
+
+// The rush frequencies that the route may have, from the fewest buses to the most.
+pub fn Service.rush_headways(self) -> List<Headway> {
+  headways.reversed().filter(minutes => fits(minutes, @headway))
+}
+
+pub fn Service.headway_in(self, period: Period) -> Headway {
+  if period == :rush and @rush_headway is some(minutes) { minutes } else { @headway }
+}
+
+// The first minute of each hour at which a usual departure leaves the square.
 pub fn Service.first_minute(self) -> MinutePast { @leaves_at % @headway }
 
 // Which routes' buses may continue onto each other.
@@ -108,6 +128,9 @@ pub fn Plan.period_at(self, minute: Int) -> Period {
   if is_in_rush { :rush } else { :usual }
 }
 
+// Whether the rushes have any say in the plan's trips.
+pub fn Plan.varies(self) -> Bool { @services.any(service => service.rush_headway is not none) }
+
 // Riders who need longer to change than they'll wait never connect, whenever the buses leave.
 pub fn Plan.can_connect(self) -> Bool { @changing_time <= @longest_wait }
 
@@ -162,6 +185,7 @@ pub fn Plan.buses_alone(self, route: Route) -> Int {
 pub type Change =
   | detour(Detour, is_on: Bool)
   | headway(Route, Headway)
+  | rush_headway(Route, Headway?)
   | rest(Route, Rest)
   | leaves_at(Route, MinutePast)
   | links(Links)
@@ -199,7 +223,16 @@ fn Plan.after_one(take self, change: Change) -> Plan {
   match change {
     :detour(detour, true) => _ = plan.detours.add(detour)
     :detour(detour, false) => _ = plan.detours.swap_remove(detour)
-    :headway(route, minutes) => plan.service(route).headway = minutes
+    :headway(route, headway) => {
+      edit service = plan.service(route)
+      if not fits(service.rush_headway, headway) { service.rush_headway = none }
+      service.headway = headway
+    }
+    :rush_headway(route, minutes) => {
+      // Another tab may have changed the usual frequency since this one was offered.
+      edit service = plan.service(route)
+      if fits(minutes, service.headway) { service.rush_headway = minutes }
+    }
     :rest(route, minutes) => plan.service(route).rest = minutes
     :leaves_at(route, minute) => plan.service(route).leaves_at = minute
     :links(links) => plan.links = links

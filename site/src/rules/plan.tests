@@ -43,3 +43,20 @@ test "a saved plan with a rush that's out of range isn't read" {
     }
   }
 }
+
+test "a rush frequency is a shorter one that divides the usual one" {
+  offered = headways.map(headway => Service { headway }.rush_headways().map(it => "{it}").join(" "))
+  expect offered == ["", "", "10", "15 10", "30 20 15 10"]
+  for headway in headways {
+    for minutes in 0..=60 {
+      text = "\{\"headway\":{headway},\"rush_headway\":{minutes}\}"
+      expect (json.try_decode<Service>(text) is not none)
+        == Service { headway }.rush_headways().any(it => it == minutes)
+    }
+  }
+}
+
+test "a rush frequency that doesn't fit is passed over" {
+  plan = Plan {}.after([:rush_headway(:riverside, 10)])
+  expect plan.after([:rush_headway(:riverside, 20)]) == plan
+}

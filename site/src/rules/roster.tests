@@ -1,3 +1,4 @@
+import ./helpers { steady }
 import ./plan { Change }
 
 fn roster_after(changes: [Change]) -> Roster { Roster(Plan {}.after(changes)) }
@@ -35,7 +36,7 @@ test "every bus has work to do" (plan: Plan) {
 }
 
 test "a route on its own needs a bus for each departure in its cycle" (plan: Plan, route: Route) {
-  expect Roster(plan.after([:links(:separate)])).pool_size(route) == plan.buses_alone(route)
+  expect Roster(steady(plan).after([:links(:separate)])).pool_size(route) == plan.buses_alone(route)
 }
 
 test "a pool's other buses are all busy when its last one is called out" (
@@ -65,9 +66,15 @@ test "the roster agrees with a queue of rested buses at the square" (plan: Plan)
       if bus.ready_at == minute { queue.push(number) }
     }
 
+    is_rush = 0 <= minute / 60 - plan.morning_start < plan.morning_hours
+      or 0 <= minute / 60 - plan.afternoon_start < plan.afternoon_hours
     for route in Route.all {
       service = plan.services[route.number - 1]
-      if (minute - service.leaves_at) % service.headway != 0 { continue }
+      is_usual = (minute - service.leaves_at) % service.headway == 0
+      is_extra = is_rush
+        and service.rush_headway is some(every_so_often)
+        and (minute - service.leaves_at) % every_so_often == 0
+      if not (is_usual or is_extra) { continue }
       out = ModelBus { route, ready_at: minute + plan.driving_minutes(route) + service.rest }
       if queue.find_where(number => plan.links.joins(buses[number].route, route)) is some(place) {
         buses[queue[place]] = out
@@ -87,9 +94,10 @@ test "the roster agrees with a queue of rested buses at the square" (plan: Plan)
 }
 
 test "a rest is marked late if its route leaves during it, and no link saves a bus" (
-  plan: Plan,
+  drawn: Plan,
   route: Route,
 ) {
+  plan = steady(drawn)
   roster = Roster(plan)
   trips = roster.trips.filter(trip => trip.route == route)
   leaves_during_rest = trips.any(it => trips[0].arrives <= it.leaves < trips[0].rested(plan))

@@ -57,9 +57,19 @@ pub fn timetable(roster: Roster, route: Route) -> Sheet {
 
   Sheet {
     title: "Route {route.number}, {route.title}",
-    note: "Every {roster.plan.service(route).headway} minutes. {connections_note(roster.plan)}",
+    note: "{frequency_note(roster.plan, route)} {connections_note(roster.plan)}",
     headings: timetable_headings(route, calls),
     rows,
+  }
+}
+
+fn frequency_note(plan: Plan, route: Route) -> Text {
+  service = plan.service(route)
+  spans = plan.rushes().map(rush => "from {words.span(rush.start, rush.end)}")
+  if service.rush_headway is some(minutes) and not spans.is_empty() {
+    "Every {service.headway} minutes, and every {minutes} {words.listed(spans)}."
+  } else {
+    "Every {service.headway} minutes."
   }
 }
 

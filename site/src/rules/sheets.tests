@@ -1,4 +1,5 @@
 // These read the sheets as a driver or a rider would, from their text alone.
+import ./plan { Change }
 
 fn read_time(text: Str) -> Int {
   (hours, minutes) = text.cut(':')
@@ -109,4 +110,19 @@ test "a timetable's note gives its own frequency, and the minutes that a rider m
       + "leaves the square exactly 1 minute after you arrive. "
       + "A dash means that none leaves in that time."
   expect connections_note(Plan { changing_time: 0, longest_wait: 1 }).contains(" 0 to 1 minutes ")
+}
+
+test "a timetable's note gives its rush frequency, with each rush as it's cut" {
+  var plan = Plan {}.after([:rush_headway(:station, 15)])
+  expect frequency_note(plan, :hillside) == "Every 30 minutes."
+  steps: List<(Change, Text)> = [
+    (:first_hour(8), ", and every 15 from 08:00 to 09:00 and from 15:00 to 17:00"),
+    (:first_hour(9), ", and every 15 from 15:00 to 17:00"),
+    (:last_hour(16), ", and every 15 from 15:00 to 16:00"),
+    (:afternoon_hours(0), ""),
+  ]
+  for (change, rushes) in steps {
+    plan = plan.after([change])
+    expect timetable(Roster(plan), :station).note.starts_with("Every 30 minutes{rushes}. The last")
+  }
 }

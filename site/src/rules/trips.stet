@@ -14,8 +14,9 @@ pub fn Trip.rested(self, plan: Plan) -> Int {
 
 pub spec fn is_called_for(plan: Plan, trip: Trip) -> Bool {
   service = plan.service(trip.route)
+  headway = service.headway_in(plan.period_at(trip.leaves))
   plan.first_hour * 60 <= trip.leaves < plan.last_hour * 60
-    and trip.leaves % service.headway == service.leaves_at % service.headway
+    and trip.leaves % headway == service.leaves_at % headway
     and trip.arrives == trip.leaves + plan.driving_minutes(trip.route)
 }
 
@@ -42,6 +43,7 @@ pub fn trips_of(plan: Plan) -> List<Trip> {
       trips.has(trip) == (is_called_for(plan, trip) and trip.leaves < minute)
     }
 
+    period = plan.period_at(minute)
     for index, route in Route.all {
       invariant every trip: Trip {
         trips.has(trip)
@@ -50,7 +52,8 @@ pub fn trips_of(plan: Plan) -> List<Trip> {
       }
 
       service = plan.service(route)
-      if minute % service.headway == service.first_minute() {
+      headway = service.headway_in(period)
+      if minute % headway == service.leaves_at % headway {
         trips.push(Trip { route, leaves: minute, arrives: minute + plan.driving_minutes(route) })
       }
     }

@@ -36,3 +36,9 @@ test "the calls run forward in time, and end when the trip arrives" (plan: Plan,
   for i in 1..calls.size { expect calls[i - 1].minute < calls[i].minute }
   expect calls.last() == Call { halt: :square, minute: plan.driving_minutes(route) }
 }
+
+test "a rush's departures are in step with the usual ones, and stop at its end" {
+  plan = Plan {}.after([:rush_headway(:riverside, 15), :leaves_at(:riverside, 20)])
+  times = trips_of(plan).filter(it => it.route == :riverside).map(it => it.leaves - 7 * 60)
+  expect times[..9] == [5, 20, 35, 50, 65, 80, 95, 110, 140]
+}

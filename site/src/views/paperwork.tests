@@ -151,3 +151,26 @@ test "no table is cut off on paper, though it scrolls on the screen" {
 
   for box in tables { expect 0.0 <= box.x and box.x + box.width <= 700.0 }
 }
+
+// The shown timetable's departures from the square.
+fn departures(tab: BrowserTab) -> List<Text> {
+  tab.texts(css(".timetables .chosen tbody tr > :nth-child(2)"))
+}
+
+// The cells of the shown timetable's row for the trip that leaves at this time.
+fn row_of(tab: BrowserTab, leaves: Str) -> Text {
+  at = departures(tab).find_where(it => it == leaves) else panic("no such trip")
+  tab.texts(css(".timetables .chosen tbody tr:nth-child({at + 1}) > *")).join(" ")
+}
+
+test "a timetable has the rush's extra trips, and its note says when they run" {
+  tab = open_tab("/")
+  tab.click("Route 1 every 15 minutes in the rush")
+  expect shown_note(tab)
+    .starts_with("Every 30 minutes, and every 15 from 07:00 to 09:00 and from 15:00 to 17:00. ")
+  expect departures(tab).size == 32 and departures(tab)[7..10] == ["08:45", "09:00", "09:30"]
+  expect row_of(tab, "07:15").starts_with("D ")
+
+  enter(tab, "Route 1 departure", "20")
+  expect departures(tab)[..9].join(" ") == "07:05 07:20 07:35 07:50 08:05 08:20 08:35 08:50 09:20"
+}

@@ -39,9 +39,34 @@ pub view RouteCard(route: Route) {
         />
       }
     </Choices>
+    <RushFrequency route={route}/>
     <Stepper setting={:rest(route)} label="Rest after a trip (min)" name="{name} rest"/>
     <Stepper setting={:leaves_at(route)} label="Leaves at (min past)" name="{name} departure"/>
   </section>
+}
+
+view RushFrequency(route: Route) {
+  service = desk.plan.service(route)
+  name = "Route {route.number}"
+
+  <Choices label="Minutes between buses in the rush" name="{name} rush frequency">
+    <Choice
+      group="rush-headway-{route.number}"
+      label="Same"
+      name="{name} the same in the rush"
+      is_chosen={service.rush_headway is none}
+      change={:rush_headway(route, none)}
+    />
+    for headway in service.rush_headways() {
+      <Choice
+        group="rush-headway-{route.number}"
+        label="{headway}"
+        name="{name} every {headway} minutes in the rush"
+        is_chosen={service.rush_headway == headway}
+        change={:rush_headway(route, headway)}
+      />
+    }
+  </Choices>
 }
 
 view DetourSwitch(detour: Detour) {

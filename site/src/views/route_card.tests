@@ -1,5 +1,5 @@
 import json
-import test_tabs { css, open_tab, wait }
+import test_tabs { BrowserTab, css, open_tab, wait }
 import ../rules/plan { Plan }
 import ./helpers { enter, messages, open_plan, uneven_plan }
 
@@ -22,7 +22,8 @@ test "the clinic's price shows before it's switched on, and is what it then cost
 
 test "a route that runs more often needs more buses" {
   tab = open_tab("/")
-  expect tab.texts(css(".route-3 .choice .price")) == ["+2 buses", "+1 bus", "+1 bus"]
+  expect tab.texts(css("[aria-label='Route 3 frequency'] .price"))
+    == ["+2 buses", "+1 bus", "+1 bus"]
   tab.click("Route 3 every 10 minutes")
   expect tab.texts(css(".pool")) == ["1 bus", "1 bus", "3 buses"]
   expect tab.is_checked("Route 3 every 10 minutes") and tab.is_checked("Route 2 every 30 minutes")
@@ -108,4 +109,46 @@ test "each card has its own route's minutes and buses" {
   ]
   expect tab.texts(css(".detour-switch span > .hint"))
     == ["+3 min", "+4 min", "+6 min", "+4 min", "+5 min", "+2 min"]
+}
+
+// The rush frequencies that route 1 is offered, with their prices.
+fn rush_choices(tab: BrowserTab) -> List<Text> {
+  tab.texts(css("[aria-label='Route 1 rush frequency'] .choice"))
+}
+
+fn buses_and_trips(tab: BrowserTab) -> List<Text> {
+  tab.texts(css(".fleet, .scoreboard dl > :last-child dd"))
+}
+
+test "a rush frequency shows its price, and adds trips and a bus" {
+  tab = open_tab("/")
+  expect rush_choices(tab) == ["Same", "15 +1 bus", "10 +2 buses"]
+  expect tab.is_checked("Route 1 the same in the rush")
+  tab.click("Route 1 every 15 minutes in the rush")
+  expect buses_and_trips(tab) == ["4 buses", "80"]
+  expect rush_choices(tab) == ["Same −1 bus", "15", "10 +1 bus"]
+  expect tab.texts(css(".news > *"))
+    == ["That costs a whole bus.", "Route 1 runs every 15 minutes in the rush."]
+  expect tab.is_checked("Route 2 the same in the rush")
+}
+
+test "a rush frequency that no longer fits goes back to Same, and one Undo restores both" {
+  tab = open_tab("/")
+  tab.click("Route 1 every 15 minutes in the rush")
+  tab.click("Route 1 every 20 minutes")
+  expect tab.is_checked("Route 1 the same in the rush") and buses_and_trips(tab)[1] == "84"
+  expect tab.texts(css(".news span"))
+    == ["Route 1 runs every 20 minutes. Route 1 keeps its usual frequency in the rush."]
+  tab.click("Undo")
+  expect tab.is_checked("Route 1 every 30 minutes")
+  expect tab.is_checked("Route 1 every 15 minutes in the rush")
+
+  tab.click("Route 1 every 10 minutes in the rush")
+  tab.click("Route 1 every 20 minutes")
+  expect tab.is_checked("Route 1 every 10 minutes in the rush")
+  expect buses_and_trips(tab) == ["5 buses", "96"]
+  for minutes in [15, 10] {
+    tab.click("Route 1 every {minutes} minutes")
+    expect rush_choices(tab) == ["Same"] and tab.is_checked("Route 1 the same in the rush")
+  }
 }
