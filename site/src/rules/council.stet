@@ -2,7 +2,7 @@
 import json { Json }
 import ./advice { Score }
 import ./plan { Plan }
-import ./town { Place }
+import ./town { Detour, Place }
 import ./words
 
 pub table Request | title: Str                    | headway: Int | buses: Int | connections: Int {
@@ -37,7 +37,8 @@ pub fn Request.conditions(self, plan: Plan, score: Score) -> List<Condition> {
   [
     Condition {
       text: "All routes every {@headway} min{calling}",
-      is_met: plan.services.all(it => it.headway <= @headway) and places.all(it => plan.serves(it)),
+      is_met: plan.services.all(it => it.headway <= @headway)
+        and places.all(it => serves_all_day(plan, it)),
     },
     Condition { text: "No more than {@buses} buses", is_met: score.buses <= @buses },
     Condition {
@@ -46,6 +47,10 @@ pub fn Request.conditions(self, plan: Plan, score: Score) -> List<Condition> {
     },
     Condition { text: "Rest 4 min, 3 to change, wait 10 at most", is_met: is_fair(plan) },
   ]
+}
+
+fn serves_all_day(plan: Plan, place: Place) -> Bool {
+  Detour.all.any(detour => detour.place == place and plan.runs_all_day(detour))
 }
 
 // No request can be met at the expense of the drivers or the riders.

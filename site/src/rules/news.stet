@@ -1,12 +1,19 @@
 // Says in words how two plans differ, and what the difference costs.
-import ./plan { Change, Plan, pool_of }
+import ./plan { Change, Period, Plan, pool_of }
 import ./roster { Roster }
 import ./town { Detour, Route }
 import ./words
 
 pub fn changes_between(before: Plan, after: Plan) -> List<Change> {
   var wanted: List<Change> = [:links(after.links)]
-  for detour in Detour.all { wanted.push(:detour(detour, after.detours.has(detour))) }
+  for detour in Detour.all {
+    (is_on, period) = (after.detours.has(detour), after.only_in.get(detour))
+    is_about_period = is_on and (period is not none or before.only_in.has(detour))
+    wanted.push(
+      if is_about_period { :detour_period(detour, period) } else { :detour(detour, is_on) }
+    )
+  }
+
   for route in Route.all {
     service = after.service(route)
     wanted.push(:headway(route, service.headway))
@@ -40,6 +47,15 @@ fn sentence(change: Change) -> Text {
     :detour(detour, is_on) => {
       verb = if is_on { "calls at" } else { "skips" }
       "Route {detour.route.number} {verb} the {detour.place.name}."
+    }
+    :detour_period(detour, period) => {
+      part = match period {
+        none => "all day"
+        some(:rush) => "only in the rush"
+        some(:usual) => "only outside the rush"
+      }
+
+      "Route {detour.route.number} calls at the {detour.place.name} {part}."
     }
     :headway(route, minutes) => "Route {route.number} runs every {minutes} minutes."
     :rush_headway(route, some(minutes)) =>
@@ -80,18 +96,32 @@ pub fn headline(before: Plan, after: Plan) -> Text {
 }
 
 // Detours and rests are only blamed for a bus if nothing else changed with them, and no route got
-// shorter, since the minutes that one route saves may be of no use to another.
+// shorter, since the minutes that one route saves may be of no use to another. If a rush and
+// the rest of the day gain different minutes, it's the greater number.
 fn extra_minutes(before: Plan, after: Plan) -> Int {
   // The clerk is never told of fewer extra minutes than some route has really gained.
   claim every route: Route {
-    if result > 0 {
-      after.cycle_minutes(route) - before.cycle_minutes(route) <= result
+    every period: Period {
+      if result > 0 and after.has_period(period) {
+        after.cycle_minutes(route, period) - before.cycle_minutes(route, period) <= result
+      }
     }
   }
 
-  if not changes_between(before, after).all(it => it is :detour(_, _) | :rest(_, _)) { return 0 }
-  gained = Route.all.map(route => after.cycle_minutes(route) - before.cycle_minutes(route))
-  if gained.any(minutes => minutes < 0) { 0 } else { gained.sum() }
+  changes = changes_between(before, after)
+  if not changes.all(it => it is :detour(_, _) | :detour_period(_, _) | :rest(_, _)) { return 0 }
+
+  var most = 0
+  for period in Period.all {
+    if not after.has_period(period) { continue }
+    gained = Route.all.map(
+      route => after.cycle_minutes(route, period) - before.cycle_minutes(route, period)
+    )
+    if gained.any(minutes => minutes < 0) { return 0 }
+    most = max(most, gained.sum())
+  }
+
+  most
 }
 
 // Why the plan can't do with fewer buses, in a sentence for each pool of them.

@@ -10,8 +10,8 @@ pub fn rhythms_of(plan: Plan) -> List<Rhythm> {
     route,
     leaves_at: plan.service(route).first_minute(),
     headway: plan.service(route).headway,
-    driving: plan.driving_minutes(route),
-    cycle: plan.cycle_minutes(route),
+    driving: plan.driving_minutes(route, :usual),
+    cycle: plan.cycle_minutes(route, :usual),
   })
 }
 

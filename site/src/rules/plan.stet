@@ -1,7 +1,7 @@
 // Everything that the clerk chooses. All times are whole minutes, and a time of day is the number
 // of minutes since midnight.
 import json { Json }
-import ./town { Detour, Place, Route, direct_minutes }
+import ./town { Detour, Route, direct_minutes }
 
 // The minutes between departures. Each divides an hour, so departures keep their minutes past it.
 pub type Headway = Int where it is 10 | 15 | 20 | 30 | 60
@@ -16,6 +16,9 @@ pub type LastHour = Int where 16 <= it <= 23
 pub type MorningHour = Int where 5 <= it <= 8
 pub type AfternoonHour = Int where 14 <= it <= 18
 pub type RushHours = Int where 0 <= it <= 3
+
+// Every trip leaves in a rush, or outside them.
+pub type Period = usual | rush
 
 // How one route is run. A bus takes its `rest` at the square, after each trip on the route.
 // With no `rush_headway`, it runs just as often in a rush.
@@ -75,6 +78,7 @@ claim every a: Route {
   }
 }
 
+// `detours` has those that are on. One runs all day, unless `only_in` gives it a period.
 pub data Plan {
   services: [Service; 3] = [Service {}, Service { leaves_at: 2 }, Service {}],
   detours: Set<Detour> = Set(),
@@ -87,8 +91,10 @@ pub data Plan {
   morning_hours: RushHours = 2,
   afternoon_start: AfternoonHour = 15,
   afternoon_hours: RushHours = 2,
-}
+  only_in: Map<Detour, Period> = Map(),
+} where only_in.all((detour, _) => detours.has(detour))
 
+pub Period is Json
 pub Service is Json
 pub Links is Json
 pub Plan is Json
@@ -119,7 +125,10 @@ fn Plan.cut_to_day(self, start: Int, hours: Int) -> Rush {
   Rush { start: max(start * 60, @day_start()), end: min((start + hours) * 60, @day_end()) }
 }
 
-pub type Period = usual | rush
+// Noon is never in a rush, but both rushes may be empty.
+pub fn Plan.has_period(self, period: Period) -> Bool {
+  period == :usual or not @rushes().is_empty()
+}
 
 // Whether a trip that leaves the square at this minute is in a rush.
 pub fn Plan.period_at(self, minute: Int) -> Period {
@@ -129,29 +138,38 @@ pub fn Plan.period_at(self, minute: Int) -> Period {
 }
 
 // Whether the rushes have any say in the plan's trips.
-pub fn Plan.varies(self) -> Bool { @services.any(service => service.rush_headway is not none) }
+pub fn Plan.varies(self) -> Bool {
+  @services.any(service => service.rush_headway is not none) or not @only_in.is_empty()
+}
 
 // Riders who need longer to change than they'll wait never connect, whenever the buses leave.
 pub fn Plan.can_connect(self) -> Bool { @changing_time <= @longest_wait }
 
-pub fn Plan.serves(self, place: Place) -> Bool {
-  Detour.all.any(detour => detour.place == place and @detours.has(detour))
+pub fn Plan.runs_all_day(self, detour: Detour) -> Bool {
+  @detours.has(detour) and not @only_in.has(detour)
 }
 
-// What one detour adds to its route, which is nothing while it's switched off.
-pub spec fn Plan.added_by(self, detour: Detour) -> Int {
-  if @detours.has(detour) { detour.minutes } else { 0 }
+// Whether the trips that leave in this period take the detour.
+pub fn Plan.takes(self, detour: Detour, period: Period) -> Bool {
+  claim result == (@runs_all_day(detour) or @only_in.get(detour) == period)
+
+  @detours.has(detour) and (@only_in.get(detour) else period) == period
 }
 
-pub fn Plan.detour_minutes(self, route: Route) -> Int {
+// What one detour adds to its route, which is nothing while it isn't running.
+pub spec fn Plan.added_by(self, detour: Detour, period: Period) -> Int {
+  if @takes(detour, period) { detour.minutes } else { 0 }
+}
+
+pub fn Plan.detour_minutes(self, route: Route, period: Period) -> Int {
   claim result >= 0
   claim result == match route {
-    :riverside => @added_by(:riverside_clinic) + @added_by(:riverside_supermarket)
-    :hillside => @added_by(:hillside_clinic) + @added_by(:hillside_school)
-    :station => @added_by(:station_school) + @added_by(:station_supermarket)
+    :riverside => @added_by(:riverside_clinic, period) + @added_by(:riverside_supermarket, period)
+    :hillside => @added_by(:hillside_clinic, period) + @added_by(:hillside_school, period)
+    :station => @added_by(:station_school, period) + @added_by(:station_supermarket, period)
   }
 
-  Detour.all.sum(detour => if detour.route == route and @detours.has(detour) {
+  Detour.all.sum(detour => if detour.route == route and @takes(detour, period) {
     detour.minutes
   } else {
     0
@@ -159,31 +177,32 @@ pub fn Plan.detour_minutes(self, route: Route) -> Int {
 }
 
 // The time from leaving the square to getting back to it.
-pub fn Plan.driving_minutes(self, route: Route) -> Int {
-  claim result == direct_minutes(route) + route.detours().sum(detour => @added_by(detour))
+pub fn Plan.driving_minutes(self, route: Route, period: Period) -> Int {
+  claim result == direct_minutes(route) + route.detours().sum(detour => @added_by(detour, period))
 
   // No driver is asked to fit a detour into the time of the direct loop.
   claim every detour in @detours {
-    if detour.route == route {
+    if detour.route == route and @takes(detour, period) {
       result >= direct_minutes(route) + detour.minutes > direct_minutes(route)
     }
   }
 
-  direct_minutes(route) + @detour_minutes(route)
+  direct_minutes(route) + @detour_minutes(route, period)
 }
 
 // The time from leaving the square to being able to leave it again.
-pub fn Plan.cycle_minutes(self, route: Route) -> Int {
-  @driving_minutes(route) + @service(route).rest
+pub fn Plan.cycle_minutes(self, route: Route, period: Period) -> Int {
+  @driving_minutes(route, period) + @service(route).rest
 }
 
-// How many buses a route needs if it shares none.
-pub fn Plan.buses_alone(self, route: Route) -> Int {
-  @cycle_minutes(route).ceil_div(@service(route).headway)
+// How many buses a route needs to keep up this period's service, if it shares none.
+pub fn Plan.buses_alone(self, route: Route, period: Period) -> Int {
+  @cycle_minutes(route, period).ceil_div(@service(route).headway_in(period))
 }
 
 pub type Change =
   | detour(Detour, is_on: Bool)
+  | detour_period(Detour, Period?)
   | headway(Route, Headway)
   | rush_headway(Route, Headway?)
   | rest(Route, Rest)
@@ -221,8 +240,18 @@ pub fn Plan.after(self, changes: [Change]) -> Plan {
 fn Plan.after_one(take self, change: Change) -> Plan {
   var plan = self
   match change {
-    :detour(detour, true) => _ = plan.detours.add(detour)
-    :detour(detour, false) => _ = plan.detours.swap_remove(detour)
+    :detour(detour, true) | :detour_period(detour, none) => {
+      _ = plan.only_in.swap_remove(detour)
+      _ = plan.detours.add(detour)
+    }
+    :detour(detour, false) => {
+      _ = plan.only_in.swap_remove(detour)
+      _ = plan.detours.swap_remove(detour)
+    }
+    :detour_period(detour, some(period)) => {
+      _ = plan.detours.add(detour)
+      plan.only_in[detour] = period
+    }
     :headway(route, headway) => {
       edit service = plan.service(route)
       if not fits(service.rush_headway, headway) { service.rush_headway = none }

@@ -1,13 +1,12 @@
 test "a detour lengthens only its own route" {
   plan = Plan {}.after([:detour(:hillside_clinic, true), :detour(:hillside_school, true)])
-  expect Route.all.map(route => plan.driving_minutes(route)) == [25, 31, 23]
-  expect Route.all.map(route => plan.cycle_minutes(route)) == [29, 35, 27]
-  expect Place.all.filter(place => plan.serves(place)) == [Place.clinic, Place.school]
+  expect Route.all.map(route => plan.driving_minutes(route, :usual)) == [25, 31, 23]
+  expect Route.all.map(route => plan.cycle_minutes(route, :usual)) == [29, 35, 27]
 }
 
 test "a detour that's switched on twice counts once, and switches off" {
   plan = Plan {}.after([:detour(:riverside_clinic, true), :detour(:riverside_clinic, true)])
-  expect plan.detour_minutes(:riverside) == 3
+  expect plan.detour_minutes(:riverside, :usual) == 3
   expect plan.after([:detour(:riverside_clinic, false)]) == Plan {}
 }
 
@@ -59,4 +58,21 @@ test "a rush frequency is a shorter one that divides the usual one" {
 test "a rush frequency that doesn't fit is passed over" {
   plan = Plan {}.after([:rush_headway(:riverside, 10)])
   expect plan.after([:rush_headway(:riverside, 20)]) == plan
+}
+
+test "a part-day detour lengthens only its own period, and is all day once it's switched on again" {
+  plan = Plan {}.after([
+    :detour_period(:hillside_clinic, :rush), :detour_period(:hillside_school, :usual),
+  ])
+  expect Period.all.map(period => plan.driving_minutes(:hillside, period)) == [25, 27]
+  off = plan.after([:detour(:hillside_clinic, false), :detour(:hillside_school, false)])
+  expect plan.varies() and off == Plan {}
+  expect off.after([:detour(:hillside_clinic, true)]).runs_all_day(:hillside_clinic)
+}
+
+test "a saved plan isn't read if it gives a period to a detour that's off, or an unknown one" {
+  text = `{"detours":["station_school"],"only_in":[["station_school","rush"]]}`
+  expect json.try_decode<Plan>(text) == Plan {}.after([:detour_period(:station_school, :rush)])
+  expect json.try_decode<Plan>(text.replace(`["station_school"]`, "[]")) is none
+  expect json.try_decode<Plan>(text.replace("rush", "night")) is none
 }

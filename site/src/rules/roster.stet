@@ -1,7 +1,7 @@
 // Which bus makes each trip.
 import ./plan { Plan }
 import ./trips { Trip, are_in_order, is_called_for, trips_of }
-import ./town { Route }
+import ./town { Detour, Place, Route }
 
 // Buses are numbered from 0, in the order that they first leave the square.
 pub type Bus = Size
@@ -137,6 +137,17 @@ fn readiest(plan: Plan, trips: [Trip], latest: [Size], next: Trip) -> Bus? {
 
 pub fn Roster.fleet(self) -> Size { @pinch.size }
 
+// The detours that some trip takes. One that's for the rush only has none if the day has no rush.
+pub fn Roster.detours(self) -> List<Detour> {
+  claim every detour: Detour {
+    result.has(detour) == any trip in @trips { trip.takes(@plan, detour) }
+  }
+
+  Detour.all.filter(detour => @trips.any(trip => trip.takes(@plan, detour)))
+}
+
+pub fn Roster.serves(self, place: Place) -> Bool { @detours().any(detour => detour.place == place) }
+
 // How many buses run this route and those that are linked to it.
 pub fn Roster.pool_size(self, route: Route) -> Size {
   @pinch.count(at => @plan.links.joins(@trips[at].route, route))
@@ -146,9 +157,10 @@ pub fn Roster.pool_size(self, route: Route) -> Size {
 // it.
 pub fn Roster.rests_too_late(self, route: Route) -> Bool {
   service = @plan.service(route)
-  until_departure = (-@plan.driving_minutes(route)).floor_mod(service.headway)
+  until_departure = (-@plan.driving_minutes(route, :usual)).floor_mod(service.headway)
   linked = Route.all.filter(other => @plan.links.joins(route, other))
-  until_departure < service.rest and @pool_size(route) == linked.sum(it => @plan.buses_alone(it))
+  until_departure < service.rest
+    and @pool_size(route) == linked.sum(it => @plan.buses_alone(it, :usual))
 }
 
 // A bus's trips, in the order that it makes them.

@@ -1,5 +1,6 @@
 import ./helpers { steady }
-import ./plan { Change }
+import ./plan { Change, Period }
+import ./town
 
 fn roster_after(changes: [Change]) -> Roster { Roster(Plan {}.after(changes)) }
 
@@ -35,8 +36,9 @@ test "every bus has work to do" (plan: Plan) {
   for bus in 0..roster.fleet() { expect roster.bus_of[roster.pinch[bus]] == bus }
 }
 
-test "a route on its own needs a bus for each departure in its cycle" (plan: Plan, route: Route) {
-  expect Roster(steady(plan).after([:links(:separate)])).pool_size(route) == plan.buses_alone(route)
+test "a route on its own needs a bus for each departure in its cycle" (drawn: Plan, route: Route) {
+  plan = steady(drawn)
+  expect Roster(plan.after([:links(:separate)])).pool_size(route) == plan.buses_alone(route, :usual)
 }
 
 test "a pool's other buses are all busy when its last one is called out" (
@@ -75,7 +77,13 @@ test "the roster agrees with a queue of rested buses at the square" (plan: Plan)
         and service.rush_headway is some(every_so_often)
         and (minute - service.leaves_at) % every_so_often == 0
       if not (is_usual or is_extra) { continue }
-      out = ModelBus { route, ready_at: minute + plan.driving_minutes(route) + service.rest }
+      var ready_at = minute + town.direct_minutes(route) + service.rest
+      for detour in plan.detours {
+        is_skipped = plan.only_in.get(detour) == if is_rush { Period.usual } else { Period.rush }
+        if detour.route == route and not is_skipped { ready_at += detour.minutes }
+      }
+
+      out = ModelBus { route, ready_at }
       if queue.find_where(number => plan.links.joins(buses[number].route, route)) is some(place) {
         buses[queue[place]] = out
         sent.push(queue.remove(place))
@@ -104,4 +112,20 @@ test "a rest is marked late if its route leaves during it, and no link saves a b
   is_linked = route.others().any(other => plan.links.joins(route, other))
   saves_a_bus = is_linked and roster.fleet() < Roster(plan.after([:links(:separate)])).fleet()
   expect roster.rests_too_late(route) == (leaves_during_rest and not saves_a_bus)
+}
+
+fn served_after(changes: [Change]) -> List<Place> {
+  roster = roster_after(changes)
+  Place.all.filter(place => roster.serves(place))
+}
+
+test "a place is served if any trip calls there" {
+  expect served_after([:detour(:hillside_clinic, true), :detour(:hillside_school, true)])
+    == [Place.clinic, Place.school]
+
+  part_day: List<Change> = [
+    :detour_period(:hillside_clinic, :usual), :detour_period(:hillside_school, :rush),
+  ]
+  expect served_after(part_day + [:first_hour(9)]) == [Place.clinic, Place.school]
+  expect served_after(part_day + [:first_hour(9), :afternoon_hours(0)]) == [Place.clinic]
 }

@@ -1,9 +1,9 @@
 // What's printed: a timetable for each route, and a day for each bus.
 import ./plan { Plan }
 import ./roster { Bus, Roster }
-import ./town { Route }
+import ./town { Detour, Route, Stop }
 import ./transfers { Transfer, is_connection }
-import ./trips { Call, Trip, calls_of }
+import ./trips { Call, Halt, Trip, calls_of }
 import ./words { reads_as, time_of_day }
 
 // Each row has a cell under each heading.
@@ -18,22 +18,41 @@ spec fn onward_routes(route: Route) -> (Route, Route) {
   }
 }
 
-spec fn are_timetable_headings(route: Route, calls: [Call], headings: [Text]) -> Bool {
-  headings.size == calls.size + 3
-    and headings[0] == "Bus"
-    and (every i, call in calls { headings[1 + i] == call.halt.title() })
-    and headings[calls.size + 1] == "Route {onward_routes(route).0.number} leaves"
-    and headings[calls.size + 2] == "Route {onward_routes(route).1.number} leaves"
+// A timetable has a column for each of these, between its two for the square.
+fn halts_of(roster: Roster, route: Route) -> List<Halt> {
+  claim not result.has(:square)
+  claim every stop: Stop { result.has(:stop(stop)) == (stop.route == route) }
+  claim every detour: Detour {
+    result.has(:detour(detour))
+      == any trip in roster.trips { trip.route == route and trip.takes(roster.plan, detour) }
+  }
+
+  calls_of(route, roster.detours()).map(call => call.halt).filter(halt => halt != :square)
 }
 
-// The row for the trip at `at` has its bus, its time at each call, and then its two connections.
-spec fn is_timetable_row(roster: Roster, at: Int, calls: [Call], row: [Text]) -> Bool {
+spec fn are_timetable_headings(route: Route, halts: [Halt], headings: [Text]) -> Bool {
+  headings.size == halts.size + 5
+    and headings[0] == "Bus"
+    and headings[1] == "Square"
+    and (every i, halt in halts { headings[2 + i] == halt.title() })
+    and headings[halts.size + 2] == "Square"
+    and headings[halts.size + 3] == "Route {onward_routes(route).0.number} leaves"
+    and headings[halts.size + 4] == "Route {onward_routes(route).1.number} leaves"
+}
+
+// The row for the trip at `at` has its bus, its departure, a cell for each halt, its arrival, and
+// then its two connections.
+spec fn is_timetable_row(roster: Roster, at: Int, halts: [Halt], row: [Text]) -> Bool {
   trip = roster.trips.get(at) else return false
-  row.size == calls.size + 3
+  row.size == halts.size + 5
     and row[0] == words.letter(roster.bus_of[at])
-    and (every i, call in calls { reads_as(row[1 + i], trip.leaves + call.minute) })
-    and is_onward_cell(roster, trip, onward_routes(trip.route).0, row[calls.size + 1])
-    and is_onward_cell(roster, trip, onward_routes(trip.route).1, row[calls.size + 2])
+    and reads_as(row[1], trip.leaves)
+    and (every i, halt in halts {
+      is_halt_cell(trip.leaves, trip.calls(roster.plan), halt, row[2 + i])
+    })
+    and reads_as(row[halts.size + 2], trip.arrives)
+    and is_onward_cell(roster, trip, onward_routes(trip.route).0, row[halts.size + 3])
+    and is_onward_cell(roster, trip, onward_routes(trip.route).1, row[halts.size + 4])
 }
 
 pub fn timetable(roster: Roster, route: Route) -> Sheet {
@@ -42,23 +61,23 @@ pub fn timetable(roster: Roster, route: Route) -> Sheet {
   claim every at, trip in roster.trips {
     if trip.route == route {
       result.rows.get(roster.trips[..at].count(it => it.route == route)) is some(row)
-        and is_timetable_row(roster, at, calls_of(roster.plan, route), row)
+        and is_timetable_row(roster, at, halts_of(roster, route), row)
     }
   }
 
   // Each time stands under its own stop, and each connection under its own route.
-  claim are_timetable_headings(route, calls_of(roster.plan, route), result.headings)
+  claim are_timetable_headings(route, halts_of(roster, route), result.headings)
 
-  calls = calls_of(roster.plan, route)
+  halts = halts_of(roster, route)
   var rows = List<List<Text>>()
   for at, trip in roster.trips {
-    if trip.route == route { rows.push(timetable_row(roster, at, calls)) }
+    if trip.route == route { rows.push(timetable_row(roster, at, halts)) }
   }
 
   Sheet {
     title: "Route {route.number}, {route.title}",
     note: "{frequency_note(roster.plan, route)} {connections_note(roster.plan)}",
-    headings: timetable_headings(route, calls),
+    headings: timetable_headings(route, halts),
     rows,
   }
 }
@@ -85,22 +104,46 @@ fn connections_note(plan: Plan) -> Text {
     + "{span} after you arrive. A dash means that none leaves in that time."
 }
 
-fn timetable_headings(route: Route, calls: [Call]) -> List<Text> {
-  claim are_timetable_headings(route, calls, result)
+fn timetable_headings(route: Route, halts: [Halt]) -> List<Text> {
+  claim are_timetable_headings(route, halts, result)
 
-  var headings: List<Text> = ["Bus"]
-  for call in calls { headings.push(call.halt.title()) }
+  var headings: List<Text> = ["Bus", "Square"]
+  for halt in halts { headings.push(halt.title()) }
+  headings.push("Square")
   headings + route.others().map(to => "Route {to.number} leaves")
 }
 
-fn timetable_row(roster: Roster, at: Size, calls: [Call]) -> List<Text> {
-  proved require at < roster.trips.size and every call in calls { 0 <= call.minute < 60 }
-  claim is_timetable_row(roster, at, calls, result)
+fn timetable_row(roster: Roster, at: Size, halts: [Halt]) -> List<Text> {
+  proved require at < roster.trips.size
+  claim is_timetable_row(roster, at, halts, result)
 
   trip = roster.trips[at]
-  times = calls.map(call => time_of_day(trip.leaves + call.minute))
+  calls = trip.calls(roster.plan)
+  times = halts.map(halt => halt_time(trip.leaves, calls, halt))
   onward = trip.route.others().map(to => onward_time(roster, trip, to))
-  [words.letter(roster.bus_of[at])] + times + onward
+  [words.letter(roster.bus_of[at]), time_of_day(trip.leaves)]
+    + times
+    + [time_of_day(trip.arrives)]
+    + onward
+}
+
+const no_stop = "no stop"
+
+// A cell has the time at which the bus calls there, and says "no stop" only if it doesn't call.
+spec fn is_halt_cell(leaves: Int, calls: [Call], halt: Halt, cell: Str) -> Bool {
+  if calls.any(call => call.halt == halt) {
+    any call in calls { call.halt == halt and reads_as(cell, leaves + call.minute) }
+  } else {
+    cell == no_stop
+  }
+}
+
+fn halt_time(leaves: Int, calls: [Call], halt: Halt) -> Text {
+  proved require 0 <= leaves < 24 * 60 and every call in calls { 0 <= call.minute < 60 }
+  claim is_halt_cell(leaves, calls, halt, result)
+
+  call = calls.first_where(it => it.halt == halt) else return no_stop
+  time_of_day(leaves + call.minute)
 }
 
 const no_connection = "–"

@@ -126,3 +126,34 @@ test "a timetable's note gives its rush frequency, with each rush as it's cut" {
     expect timetable(Roster(plan), :station).note.starts_with("Every 30 minutes{rushes}. The last")
   }
 }
+
+test "a timetable has a column for just the places that it calls at, and a trip's times run forward" (
+  plan: Plan,
+  route: Route,
+) {
+  sheet = timetable(Roster(plan), route)
+  for detour in route.detours() {
+    column = sheet.headings.find(detour.place.title)
+    var is_ever_taken = false
+    for row in sheet.rows {
+      hour = read_time(row[1]) / 60
+      is_rush = 0 <= hour - plan.morning_start < plan.morning_hours
+        or 0 <= hour - plan.afternoon_start < plan.afternoon_hours
+      is_taken = match plan.only_in.get(detour) {
+        none => plan.detours.has(detour)
+        some(:rush) => is_rush
+        some(:usual) => not is_rush
+      }
+
+      expect is_taken == (column is some(at) and row[at] != "no stop")
+      is_ever_taken = is_ever_taken or is_taken
+    }
+
+    expect is_ever_taken == (column is not none)
+  }
+
+  for row in sheet.rows {
+    times = row[1..row.size - 2].filter(cell => cell != "no stop").map(cell => read_time(cell))
+    expect times == times.sorted()
+  }
+}

@@ -142,7 +142,7 @@ pub proof fn the_typical_hour_is_full(roster: Roster, route: Route) {
   claim any trip in roster.trips { trip.route == route and trip.leaves / 60 > typical_hour }
 
   minute = roster.plan.service(route).first_minute()
-  driving = roster.plan.driving_minutes(route)
+  driving = roster.plan.driving_minutes(route, :usual)
   leaves = if minute + driving < 60 { 12 * 60 + minute } else { 11 * 60 + minute }
   prove roster.trips.has(Trip { route, leaves, arrives: leaves + driving })
   prove roster.trips.has(Trip { route, leaves: leaves + 120, arrives: leaves + 120 + driving })

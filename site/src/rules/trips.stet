@@ -12,12 +12,26 @@ pub fn Trip.rested(self, plan: Plan) -> Int {
   @arrives + plan.service(@route).rest
 }
 
+// A trip keeps the road that it set out on, even if a rush starts or ends on the way.
+pub fn Trip.takes(self, plan: Plan, detour: Detour) -> Bool {
+  detour.route == @route and plan.takes(detour, plan.period_at(@leaves))
+}
+
+// The trip's detours, in the order that they're driven.
+pub fn Trip.detours(self, plan: Plan) -> List<Detour> {
+  claim every detour: Detour { result.has(detour) == @takes(plan, detour) }
+  claim every i in 1..result.size { result[i - 1].after.minute < result[i].after.minute }
+
+  Detour.all.filter(detour => @takes(plan, detour))
+}
+
 pub spec fn is_called_for(plan: Plan, trip: Trip) -> Bool {
   service = plan.service(trip.route)
-  headway = service.headway_in(plan.period_at(trip.leaves))
+  period = plan.period_at(trip.leaves)
+  headway = service.headway_in(period)
   plan.first_hour * 60 <= trip.leaves < plan.last_hour * 60
     and trip.leaves % headway == service.leaves_at % headway
-    and trip.arrives == trip.leaves + plan.driving_minutes(trip.route)
+    and trip.arrives == trip.leaves + plan.driving_minutes(trip.route, period)
 }
 
 spec fn comes_before(a: Trip, b: Trip) -> Bool {
@@ -54,7 +68,8 @@ pub fn trips_of(plan: Plan) -> List<Trip> {
       service = plan.service(route)
       headway = service.headway_in(period)
       if minute % headway == service.leaves_at % headway {
-        trips.push(Trip { route, leaves: minute, arrives: minute + plan.driving_minutes(route) })
+        arrives = minute + plan.driving_minutes(route, period)
+        trips.push(Trip { route, leaves: minute, arrives })
       }
     }
   }
@@ -75,23 +90,32 @@ pub fn Halt.title(self) -> Str {
 // A bus reaches `halt` this many minutes after it leaves the square.
 pub data Call { halt: Halt, minute: Int }
 
+spec fn added(detours: [Detour], detour: Detour) -> Int {
+  if detours.has(detour) { detour.minutes } else { 0 }
+}
+
 // A stop is delayed by the detours that the bus takes on its way there.
-spec fn delay_at(plan: Plan, stop: Stop) -> Int {
+spec fn delay_at(detours: [Detour], stop: Stop) -> Int {
   match stop {
     :library | :church | :market => 0
-    :chapel | :mill | :wharf => plan.added_by(:riverside_clinic)
-    :bridge => plan.added_by(:riverside_clinic) + plan.added_by(:riverside_supermarket)
-    :common | :beacon | :orchard => plan.added_by(:hillside_clinic)
-    :park => plan.added_by(:hillside_clinic) + plan.added_by(:hillside_school)
-    :brewery | :station | :foundry => plan.added_by(:station_school)
-    :baths => plan.added_by(:station_school) + plan.added_by(:station_supermarket)
+    :chapel | :mill | :wharf => added(detours, :riverside_clinic)
+    :bridge => added(detours, :riverside_clinic) + added(detours, :riverside_supermarket)
+    :common | :beacon | :orchard => added(detours, :hillside_clinic)
+    :park => added(detours, :hillside_clinic) + added(detours, :hillside_school)
+    :brewery | :station | :foundry => added(detours, :station_school)
+    :baths => added(detours, :station_school) + added(detours, :station_supermarket)
   }
 }
 
-pub fn calls_of(plan: Plan, route: Route) -> List<Call> {
-  // The times run forward, and end with the arrival that rests and connections are counted from.
+// The calls of a bus that goes round the route by way of these detours.
+pub fn calls_of(route: Route, detours: [Detour]) -> List<Call> {
+  // The times run forward, from the square to the square.
   claim result.first() == Call { halt: :square, minute: 0 }
-  claim result.last() == Call { halt: :square, minute: plan.driving_minutes(route) }
+  claim result.last() == Call {
+    halt: :square,
+    minute: direct_minutes(route) + route.detours().sum(it => added(detours, it)),
+  }
+
   claim every i in 1..result.size { result[i - 1].minute < result[i].minute }
   claim every call in result { 0 <= call.minute < 60 }
 
@@ -101,17 +125,17 @@ pub fn calls_of(plan: Plan, route: Route) -> List<Call> {
 
   claim every detour: Detour {
     result.any(call => call.halt == :detour(detour))
-      == (detour.route == route and plan.detours.has(detour))
+      == (detour.route == route and detours.has(detour))
   }
 
   claim every call in result {
-    if call.halt is :stop(stop) { call.minute == stop.minute + delay_at(plan, stop) }
+    if call.halt is :stop(stop) { call.minute == stop.minute + delay_at(detours, stop) }
   }
 
   var calls: List<Call> = [Call { halt: :square, minute: 0 }], delay = 0
   for stop in route.stops() {
     calls.push(Call { halt: :stop(stop), minute: stop.minute + delay })
-    detour = Detour.all.first_where(it => it.after == stop and plan.detours.has(it)) else continue
+    detour = Detour.all.first_where(it => it.after == stop and detours.has(it)) else continue
 
     // The place is halfway along its detour, which rejoins the route at the next stop.
     around = detour.before().minute - stop.minute + detour.minutes
@@ -121,4 +145,13 @@ pub fn calls_of(plan: Plan, route: Route) -> List<Call> {
 
   calls.push(Call { halt: :square, minute: direct_minutes(route) + delay })
   calls
+}
+
+pub fn Trip.calls(self, plan: Plan) -> List<Call> {
+  // They end with the arrival that the trip's rest and connections are counted from.
+  claim if is_called_for(plan, self) {
+    result.last() == Call { halt: :square, minute: @arrives - @leaves }
+  }
+
+  calls_of(@route, @detours(plan))
 }

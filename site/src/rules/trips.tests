@@ -12,29 +12,29 @@ test "a route that leaves at :50 every 20 minutes also leaves at :10 and :30" {
 }
 
 test "a detour delays the stops after it, and not those before" {
-  plan = Plan {}.after([:detour(:riverside_clinic, true), :detour(:riverside_supermarket, true)])
-  expect calls_of(plan, :riverside).map(call => "{call.halt.title()} {call.minute}") == [
+  expect calls_of(:riverside, Detour.all).map(call => "{call.halt.title()} {call.minute}") == [
     "Square 0", "Library 4", "Clinic 7", "Chapel 11", "Old Mill 16", "Wharf 21", "Supermarket 25",
     "Bridge 29", "Square 32",
   ]
 }
 
 test "routes 2 and 3 keep the town's times, with each place halfway along its detour" {
-  plan = Plan { detours: Set.of(Detour.all) }
-  expect calls_of(plan, :hillside).map(call => "{call.halt.title()} {call.minute}") == [
+  expect calls_of(:hillside, Detour.all).map(call => "{call.halt.title()} {call.minute}") == [
     "Square 0", "Church 3", "Clinic 8", "Common 13", "Beacon 17", "Orchard 21", "School 24",
     "Park 28", "Square 31",
   ]
-  expect calls_of(plan, :station).map(call => "{call.halt.title()} {call.minute}") == [
+  expect calls_of(:station, Detour.all).map(call => "{call.halt.title()} {call.minute}") == [
     "Square 0", "Market 4", "School 8", "Brewery 13", "Station 17", "Foundry 20", "Supermarket 23",
     "Baths 26", "Square 30",
   ]
 }
 
-test "the calls run forward in time, and end when the trip arrives" (plan: Plan, route: Route) {
-  calls = calls_of(plan, route)
-  for i in 1..calls.size { expect calls[i - 1].minute < calls[i].minute }
-  expect calls.last() == Call { halt: :square, minute: plan.driving_minutes(route) }
+test "the calls run forward in time, and end when the trip arrives" (plan: Plan) {
+  for trip in trips_of(plan) {
+    calls = trip.calls(plan)
+    for i in 1..calls.size { expect calls[i - 1].minute < calls[i].minute }
+    expect calls.last() == Call { halt: :square, minute: trip.arrives - trip.leaves }
+  }
 }
 
 test "a rush's departures are in step with the usual ones, and stop at its end" {

@@ -91,8 +91,8 @@ view DetourSwitch(detour: Detour) {
 // own needs a bus for every box that its cycle reaches into, however slightly.
 view CycleBar(route: Route, is_linked: Bool) {
   service = desk.plan.service(route)
-  cycle = desk.plan.cycle_minutes(route)
-  alone = desk.plan.buses_alone(route)
+  cycle = desk.plan.cycle_minutes(route, :usual)
+  alone = desk.plan.buses_alone(route, :usual)
 
   <figure class="cycle">
     <div class="boxes" aria-hidden="true">
@@ -106,12 +106,12 @@ view CycleBar(route: Route, is_linked: Bool) {
       <span class="driving" style.width="{percent_of_hour(direct_minutes(route))}%"></span>
       <span
         class="detouring"
-        style.width="{percent_of_hour(desk.plan.detour_minutes(route))}%"
+        style.width="{percent_of_hour(desk.plan.detour_minutes(route, :usual))}%"
       ></span>
       <span class="resting" style.width="{percent_of_hour(service.rest)}%"></span>
     </div>
     <figcaption class="hint">
-      "{desk.plan.driving_minutes(route)} driving + {service.rest} rest = " <b>"{cycle} min"</b>
+      "{desk.plan.driving_minutes(route, :usual)} driving + {service.rest} rest = " <b>"{cycle} min"</b>
       if is_linked {
         ", {words.buses(alone)} alone"
       } else {

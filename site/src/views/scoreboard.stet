@@ -43,7 +43,7 @@ pub view Scoreboard() {
       </div>
       <div>
         <dt>"places served"</dt>
-        <dd>"{Place.all.count(place => desk.plan.serves(place))} of {Place.all.size}"</dd>
+        <dd>"{Place.all.count(place => desk.roster.serves(place))} of {Place.all.size}"</dd>
       </div>
       <div><dt>"trips a day"</dt><dd>"{desk.roster.trips.size}"</dd></div>
     </dl>

@@ -35,7 +35,8 @@ pub view TownMap() {
 }
 
 view RouteLine(route: Route) {
-  halts = calls_of(desk.plan, route).map(call => call.halt)
+  all_day = route.detours().filter(detour => desk.plan.runs_all_day(detour))
+  halts = calls_of(route, all_day).map(call => call.halt)
 
   <path class="line route-{route.number}" d={rounded_path(streets.way_through(halts))}/>
 }
@@ -80,7 +81,7 @@ view PlaceSign(place: Place) {
 
   <g
     class="place"
-    class.served={desk.plan.serves(place)}
+    class.served={desk.roster.serves(place)}
     transform="translate({streets.place_point(place).pair()})"
   >
     <rect x="-18" y="-18" width="36" height="36" rx="9"/>

@@ -2,7 +2,6 @@
 import icons { Icon }
 import ../drawing/streets
 import ../rules/roster { Bus }
-import ../rules/trips { calls_of }
 import ../rules/words
 import ../state/desk
 import ../state/playback
@@ -12,7 +11,7 @@ pub view MovingBus(bus: Bus) {
   live trip = @day.first_where(it => it.leaves <= playback.minute < it.arrives)
 
   if @trip is some(trip) {
-    point = streets.bus_point(calls_of(desk.plan, trip.route), playback.now - F64(trip.leaves))
+    point = streets.bus_point(trip.calls(desk.plan), playback.now - F64(trip.leaves))
     <g class="bus route-{trip.route.number}" transform="translate({point.pair()})">
       <Body bus={bus}/>
     </g>
