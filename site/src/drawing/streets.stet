@@ -50,6 +50,16 @@ pub table detour_point(detour: Detour) -> Point {
   :station_supermarket   => at(179, 390)
 }
 
+// The middle of the ground that a detour goes round, where there's room for two short words.
+pub table detour_label_point(detour: Detour) -> Point {
+  :riverside_clinic      => at(246, 104)
+  :riverside_supermarket => at(145, 312)
+  :hillside_clinic       => at(394, 104)
+  :hillside_school       => at(495, 312)
+  :station_school        => at(418, 390)
+  :station_supermarket   => at(222, 390)
+}
+
 fn halt_point(halt: Halt) -> Point {
   match halt {
     :square => square

@@ -168,9 +168,24 @@ fn onward_time(roster: Roster, arriving: Trip, to: Route) -> Text {
   time_of_day(trip.leaves)
 }
 
+// The route, and the places that the trip goes by in the order driven.
+fn trip_title(plan: Plan, trip: Trip) -> Text {
+  spec route = "{trip.route.number} {trip.route.title}"
+  claim match trip.detours(plan) {
+    [] => result == route
+    [only] => result == "{route} via {only.place.title}"
+    [first, second] => result == "{route} via {first.place.title} and {second.place.title}"
+    else => false
+  }
+
+  title = "{trip.route.number} {trip.route.title}"
+  places = trip.detours(plan).map(detour => Text(detour.place.title))
+  if places.is_empty() { title } else { "{title} via {places.join(" and ")}" }
+}
+
 spec fn is_day_row(plan: Plan, trip: Trip, row: [Text]) -> Bool {
   row.size == 5
-    and row[0] == "{trip.route.number} {trip.route.title}"
+    and row[0] == trip_title(plan, trip)
     and reads_as(row[1], trip.leaves)
     and reads_as(row[2], trip.arrives)
     and reads_as(row[3], trip.rested(plan))
@@ -186,7 +201,7 @@ pub fn bus_day(roster: Roster, bus: Bus) -> Sheet {
   for at, trip in day {
     rested = trip.rested(roster.plan)
     rows.push([
-      "{trip.route.number} {trip.route.title}",
+      trip_title(roster.plan, trip),
       time_of_day(trip.leaves),
       time_of_day(trip.arrives),
       time_of_day(rested),

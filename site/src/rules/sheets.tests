@@ -6,12 +6,21 @@ fn read_time(text: Str) -> Int {
   (hours.to_int() else panic("no hours")) * 60 + (minutes?.to_int() else panic("no minutes"))
 }
 
-test "the buses' days have just the timetables' trips, with every rest" (plan: Plan) {
+test "the buses' days have just the timetables' trips and detours, with every rest" (plan: Plan) {
   roster = Roster(plan)
   var promised = List<Text>(), driven = List<Text>()
   for route in Route.all {
-    for row in timetable(roster, route).rows {
-      promised.push("Bus {row[0]}, {route.number} {route.title}, {row[1]}, {row[row.size - 3]}")
+    sheet = timetable(roster, route)
+    for row in sheet.rows {
+      var title = "{route.number} {route.title}", joiner = "via"
+      for column, heading in sheet.headings {
+        if heading is "Clinic" | "School" | "Supermarket" and row[column] != "no stop" {
+          title.add(" {joiner} {heading}")
+          joiner = "and"
+        }
+      }
+
+      promised.push("Bus {row[0]}, {title}, {row[1]}, {row[row.size - 3]}")
     }
   }
 

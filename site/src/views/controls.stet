@@ -21,9 +21,9 @@ pub view Choice(group: HtmlName, label: Str, name: Str, is_chosen: Bool, change:
   </label>
 }
 
-pub view Choices(label: Str, name: Str, children: view()) {
+pub view Choices(label: Str = "", name: Str, children: view()) {
   <div class="setting stacked">
-    <span>{label}</span>
+    if not label.is_empty() { <span>{label}</span> }
     <div class="choices" role="radiogroup" aria-label={name}>children()</div>
   </div>
 }

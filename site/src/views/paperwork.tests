@@ -64,12 +64,13 @@ test "a bus's day shows its idle time, and gives way when the bus is no longer n
   first_rows = css(".bus-days .chosen tbody tr:nth-child(-n + 2) > *")
   tab.click("Route 1 via Clinic")
   tab.click(css("[role=tab]", text: "Bus D"))
-  expect tab.texts(first_rows)[..5] == ["1 Riverside", "07:30", "07:58", "08:02", "28 min"]
+  expect tab.texts(first_rows)[..5]
+    == ["1 Riverside via Clinic", "07:30", "07:58", "08:02", "28 min"]
 
   tab.click("Link 1 + 2")
   expect tab.texts(css(".bus-days .chosen h3")) == ["Bus A"]
   expect tab.texts(first_rows).join(" ")
-    == "1 Riverside 07:00 07:28 07:32 0 min 2 Hillside 07:32 07:53 07:57 3 min"
+    == "1 Riverside via Clinic 07:00 07:28 07:32 0 min 2 Hillside 07:32 07:53 07:57 3 min"
 }
 
 // No plan has more trips, stops or buses.
@@ -173,4 +174,58 @@ test "a timetable has the rush's extra trips, and its note says when they run" {
 
   enter(tab, "Route 1 departure", "20")
   expect departures(tab)[..9].join(" ") == "07:05 07:20 07:35 07:50 08:05 08:20 08:35 08:50 09:20"
+}
+
+test "a trip that skips the clinic in the rush says so, and the next one calls there" {
+  tab = open_tab("/")
+  tab.click("Route 1 every 15 minutes in the rush")
+  tab.click("Route 1 via Clinic")
+  tab.click("Route 1 via Clinic: Outside the rush")
+  expect tab.texts(css(".timetables .chosen thead th"))[3..5] == ["Clinic", "Chapel"]
+  expect row_of(tab, "08:45") == "D 08:45 08:49 no stop 08:53 08:58 09:03 09:07 09:10 – –"
+  expect row_of(tab, "09:00") == "A 09:00 09:04 09:07 09:11 09:16 09:21 09:25 09:28 09:32 –"
+}
+
+// A bus's rows, without their idle times.
+fn day_of(tab: BrowserTab, bus: Str) -> List<Text> {
+  tab.click(css("[role=tab]", text: "Bus {bus}"))
+  tab.texts(css(".bus-days .chosen tbody tr > :not(:last-child)")).chunks(4).map(it => it.join(" "))
+}
+
+test "a bus's day names the school on just the trips that leave in the rush" {
+  tab = open_plan(Plan {}.after([:detour_period(:station_school, :rush)]))
+  expect day_of(tab, "D").has("3 Station via School 08:30 08:58 09:02")
+  expect day_of(tab, "B").has("3 Station 09:00 09:23 09:27")
+}
+
+test "a trip keeps its detours after the rush has ended, and is caught up by the next" {
+  tab = open_plan(Plan {}.after([
+    :rush_headway(:hillside, 10), :detour_period(:hillside_school, :rush),
+    :detour_period(:hillside_clinic, :rush),
+  ]))
+  tab.click(css("[role=tab]", text: "2 Hillside"))
+  expect tab.texts(css(".fleet")) == ["6 buses"]
+  expect row_of(tab, "08:52")
+    == "F 08:52 08:55 09:00 09:05 09:09 09:13 09:16 09:20 09:23 09:30 09:30"
+  expect row_of(tab, "09:02")
+    == "C 09:02 09:05 no stop 09:09 09:13 09:17 no stop 09:20 09:23 09:30 09:30"
+  expect day_of(tab, "F").has("2 Hillside via Clinic and School 08:52 09:23 09:27")
+}
+
+test "as the rushes are cut away, so are their trips, their column and their part of the note" {
+  tab = open_plan(Plan {}.after([
+    :rush_headway(:station, 15), :detour_period(:station_school, :rush),
+  ]))
+  school = css(".timetables .chosen th", text: "School")
+  tab.click(css("[role=tab]", text: "3 Station"))
+  enter(tab, "First hour", "8")
+  expect departures(tab).size == 28 and tab.count(school) == 1
+  expect shown_note(tab)
+    .starts_with("Every 30 minutes, and every 15 from 08:00 to 09:00 and from 15:00 to 17:00. ")
+  enter(tab, "First hour", "9")
+  expect shown_note(tab).starts_with("Every 30 minutes, and every 15 from 15:00 to 17:00. ")
+  enter(tab, "Afternoon rush length", "0")
+  expect shown_note(tab).starts_with("Every 30 minutes. ") and tab.count(school) == 0
+  expect tab.texts(css(".fleet, .scoreboard dl > :nth-last-child(-n + 2) dd"))
+    == ["3 buses", "0 of 3", "60"]
 }

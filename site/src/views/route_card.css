@@ -40,3 +40,5 @@
 
 .detour-switch > span { flex: 1; }
 .detour-switch input:checked { border-color: var(--route); background-color: var(--route); }
+.detour-periods { margin-block: 8px 6px; font-size: 0.8rem; }
+.detour-periods :global(.choice) { flex: auto; }

@@ -1,6 +1,6 @@
 // One route's settings, with a bar that shows how its minutes turn into buses.
 import icons { Icon }
-import ../rules/plan { headways }
+import ../rules/plan { Period, headways }
 import ../rules/town { Detour, Route, direct_minutes }
 import ../rules/words
 import ../state/desk
@@ -9,6 +9,8 @@ import ./marks { Price, RouteMark }
 
 pub view RouteCard(route: Route) {
   live partners = route.others().filter(other => desk.plan.links.joins(route, other))
+  live differs_in_rush = desk.plan.service(route).rush_headway is not none
+    or desk.plan.cycle_minutes(route, :rush) != desk.plan.cycle_minutes(route, :usual)
 
   name = "Route {route.number}"
 
@@ -24,9 +26,15 @@ pub view RouteCard(route: Route) {
         }
       </p>
     </header>
-    <CycleBar route={route} is_linked={not @partners.is_empty()}/>
+    <CycleBar route={route} period={:usual} is_linked={not @partners.is_empty()}/>
+    if @differs_in_rush {
+      <CycleBar route={route} period={:rush} is_linked={not @partners.is_empty()}/>
+    }
     <div>
-      for detour in route.detours() { <DetourSwitch detour={detour}/> }
+      for detour in route.detours() {
+        <DetourSwitch detour={detour}/>
+        if desk.plan.detours.has(detour) { <DetourPeriods detour={detour}/> }
+      }
     </div>
     <Choices label="Minutes between buses" name="{name} frequency">
       for headway in headways {
@@ -87,17 +95,44 @@ view DetourSwitch(detour: Detour) {
   </label>
 }
 
+const periods: List<Period?> = [none, :rush, :usual]
+
+view DetourPeriods(detour: Detour) {
+  name = "Route {detour.route.number} via {detour.place.title}"
+
+  <div class="detour-periods">
+    <Choices name="{name}: when">
+      for i, period in periods key i {
+        <Choice
+          group="period-{detour.name}"
+          label={period_label(period)}
+          name="{name}: {period_label(period)}"
+          is_chosen={desk.plan.only_in.get(detour) == period}
+          change={:detour_period(detour, period)}
+        />
+      }
+    </Choices>
+  </div>
+}
+
+table period_label(period: Period?) -> Str {
+  none         => "All day"
+  some(:rush)  => "Rush only"
+  some(:usual) => "Outside the rush"
+}
+
 // The bar is an hour wide. Each box is the time between two departures, and a route that's on its
 // own needs a bus for every box that its cycle reaches into, however slightly.
-view CycleBar(route: Route, is_linked: Bool) {
+view CycleBar(route: Route, period: Period, is_linked: Bool) {
   service = desk.plan.service(route)
-  cycle = desk.plan.cycle_minutes(route, :usual)
-  alone = desk.plan.buses_alone(route, :usual)
+  headway = service.headway_in(period)
+  cycle = desk.plan.cycle_minutes(route, period)
+  alone = desk.plan.buses_alone(route, period)
 
   <figure class="cycle">
     <div class="boxes" aria-hidden="true">
       for _ in 0..alone {
-        <span class="box" style.width="{percent_of_hour(service.headway)}%">
+        <span class="box" style.width="{percent_of_hour(headway)}%">
           <Icon name={icons.bus}/>
         </span>
       }
@@ -106,16 +141,18 @@ view CycleBar(route: Route, is_linked: Bool) {
       <span class="driving" style.width="{percent_of_hour(direct_minutes(route))}%"></span>
       <span
         class="detouring"
-        style.width="{percent_of_hour(desk.plan.detour_minutes(route, :usual))}%"
+        style.width="{percent_of_hour(desk.plan.detour_minutes(route, period))}%"
       ></span>
       <span class="resting" style.width="{percent_of_hour(service.rest)}%"></span>
     </div>
     <figcaption class="hint">
-      "{desk.plan.driving_minutes(route, :usual)} driving + {service.rest} rest = " <b>"{cycle} min"</b>
+      if period == :rush { <b>"Rush: "</b> }
+      "{desk.plan.driving_minutes(route, period)} driving + {service.rest} rest = "
+      <b>"{cycle} min"</b>
       if is_linked {
         ", {words.buses(alone)} alone"
       } else {
-        ", {alone * service.headway - cycle} to spare"
+        ", {alone * headway - cycle} to spare"
       }
     </figcaption>
   </figure>

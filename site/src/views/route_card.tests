@@ -152,3 +152,41 @@ test "a rush frequency that no longer fits goes back to Same, and one Undo resto
     expect rush_choices(tab) == ["Same"] and tab.is_checked("Route 1 the same in the rush")
   }
 }
+
+test "a detour that's on has three periods with their prices, and comes back on for all day" {
+  tab = open_tab("/")
+  periods = css(".route-1 .detour-periods .choice")
+  tab.click("Route 1 every 15 minutes in the rush")
+  expect tab.count(periods) == 0
+  tab.click("Route 1 via Clinic")
+  expect tab.texts(css(".fleet")) == ["5 buses"] and tab.is_checked("Route 1 via Clinic: All day")
+  expect tab.texts(periods) == ["All day", "Rush only", "Outside the rush −1 bus"]
+
+  tab.click("Route 1 via Clinic: Outside the rush")
+  expect tab.texts(css(".fleet, .news > *"))
+    == ["4 buses", "That saves a whole bus.", "Route 1 calls at the clinic only outside the rush."]
+  tab.reload()
+  expect tab.is_checked("Route 1 via Clinic: Outside the rush")
+  for _ in 0..2 { tab.click("Route 1 via Clinic") }
+  expect tab.is_checked("Route 1 via Clinic: All day")
+  for _ in 0..2 { tab.click("Undo") }
+  expect tab.is_checked("Route 1 via Clinic: Outside the rush")
+}
+
+test "a card gives the rush's sum too, just where that or the frequency differs" {
+  tab = open_plan(Plan {}.after([
+    :rush_headway(:riverside, 10),
+    :detour(:hillside_school, true),
+    :detour_period(:station_school, :rush),
+    :detour_period(:station_supermarket, :usual),
+  ]))
+  expect tab.texts(css("figcaption")) == [
+    "25 driving + 4 rest = 29 min, 1 to spare",
+    "Rush: 25 driving + 4 rest = 29 min, 1 to spare",
+    "25 driving + 4 rest = 29 min, 1 to spare",
+    "25 driving + 4 rest = 29 min, 1 to spare",
+    "Rush: 28 driving + 4 rest = 32 min, 28 to spare",
+  ]
+  expect Route.all.map(route => tab.count(css(".route-{route.number} figure"))) == [2, 1, 2]
+  expect tab.count(css(".route-1 figure + figure .box")) == 3
+}

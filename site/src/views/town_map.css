@@ -29,7 +29,9 @@ text { fill: var(--ink); font-size: 15px; text-anchor: middle; dominant-baseline
 .detour circle { fill: var(--panel); stroke: var(--route); stroke-width: 2; }
 .detour text { pointer-events: none; fill: var(--route); font-size: 14px; font-weight: 700; }
 .detour.on circle { fill: var(--route); }
-.detour.on text { fill: var(--panel); }
+.detour.on circle + text { fill: var(--panel); }
+.detour.part-day .dots { stroke-width: 6; stroke-dasharray: 10 5; stroke-linecap: butt; }
+.detour .when text { font-size: 12px; }
 
 .place { color: var(--faint); }
 .place rect { fill: var(--panel); stroke: var(--faint); stroke-width: 1.5; }

@@ -34,6 +34,7 @@ pub view TownMap() {
   </section>
 }
 
+// The line keeps to the direct road past a part-day detour, which is drawn beside it in dashes.
 view RouteLine(route: Route) {
   all_day = route.detours().filter(detour => desk.plan.runs_all_day(detour))
   halts = calls_of(route, all_day).map(call => call.halt)
@@ -54,12 +55,14 @@ view Stops(route: Route) {
 // This is a shortcut for the pointer. The keyboard has the same switch on the route's card.
 view DetourRoad(detour: Detour) {
   live is_on = desk.plan.detours.has(detour)
+  live period = desk.plan.only_in.get(detour)
 
   path = rounded_path(streets.detour_way(detour))
 
   <g
     class="detour route-{detour.route.number} to-{detour.place.name}"
     class.on={@is_on}
+    class.part-day={@period is not none}
     role="presentation"
     on.click={desk.apply([:detour(detour, not @is_on)])}
   >
@@ -69,6 +72,13 @@ view DetourRoad(detour: Detour) {
       <circle r="13"/>
       <text>"+{detour.minutes}"</text>
     </g>
+    if @period is some(period) {
+      (first, second) = if period == :rush { ("Rush", "only") } else { ("Outside", "the rush") }
+      <g class="when" transform="translate({streets.detour_label_point(detour).pair()})">
+        <text y="-7">{first}</text>
+        <text y="7">{second}</text>
+      </g>
+    }
   </g>
 }
 

@@ -20,3 +20,19 @@ test "a click on a detour sends the line that way, and a second brings it back" 
 test "each detour is marked with the minutes that it adds" {
   expect open_tab("/").texts(css(".detour text")) == ["+3", "+4", "+6", "+4", "+5", "+2"]
 }
+
+test "a part-day detour is marked beside the direct road, and a click switches it off" {
+  tab = open_tab("/")
+  direct = tab.attribute(css(".line.route-2"), "d")
+  for name in ["Route 1 via Clinic", "Route 2 via Clinic", "Route 2 via School"] { tab.click(name) }
+  tab.click("Route 2 via Clinic: Outside the rush")
+  tab.click("Route 2 via School: Rush only")
+  expect tab.count(css(".detour.on")) == 3 and tab.count(css(".part-day")) == 2
+  expect tab.texts(css(".route-2.to-clinic .when text")) == ["Outside", "the rush"]
+  expect tab.texts(css(".route-2.to-school .when text")) == ["Rush", "only"]
+  expect tab.attribute(css(".line.route-2"), "d") == direct
+  expect tab.texts(css(".place.served")) == ["Clinic", "School"]
+
+  tab.click(css(".route-2.to-school circle"))
+  expect not tab.is_checked("Route 2 via School") and tab.count(css(".when")) == 1
+}

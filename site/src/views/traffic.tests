@@ -1,4 +1,6 @@
 import test_tabs { css, open_tab, wait }
+import ../rules/plan { Plan }
+import ./helpers { open_plan }
 
 with test_tabs
 
@@ -42,5 +44,20 @@ test "a bus is on the road from the minute that it leaves until the minute that 
   for (minute, on_the_road) in [(1, 0), (2, 1), (22, 1), (23, 0)] {
     tab.type("Time of day", "{7 * 60 + minute}")
     expect tab.count(css(".bus.route-2")) == on_the_road
+  }
+}
+
+test "each bus follows its own trip's road, though the rush has ended" {
+  tab = open_plan(Plan {}.after([
+    :rush_headway(:hillside, 10), :detour_period(:hillside_clinic, :rush),
+    :detour_period(:hillside_school, :rush),
+  ]))
+
+  // F left at 08:52, and calls at the clinic and the school. C left at 09:02, and goes straight on.
+  for (minute, bus, point) in [
+    (0, "F", "354.0 100.0"), (16, "F", "495.0 356.0"), (9, "C", "485.0 55.0"),
+  ] {
+    tab.type("Time of day", "{9 * 60 + minute}")
+    expect tab.attribute(css(".bus.route-2", text: bus), "transform") == "translate({point})"
   }
 }
