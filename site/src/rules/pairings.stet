@@ -37,6 +37,11 @@ pub fn Pairing.verdict(self, plan: Plan, hour: [Transfer]) -> Verdict {
   claim (result.standing == :missed) == (working == 0)
   claim if result.standing == :mixed { result.text == "{working} of {own.size} work" }
 
+  // In the day's first and last hours, a pair may have no bus to come in on, or none to go out on.
+  claim if own.all(it => it.outcome == :last_has_gone) {
+    result.text == if plan.changing_time > plan.longest_wait { "can’t work" } else { "no bus" }
+  }
+
   // No rider waits longer than the clerk is told, or is more minutes short.
   claim every least: Int {
     every most: Int {
@@ -58,8 +63,10 @@ pub fn Pairing.verdict(self, plan: Plan, hour: [Transfer]) -> Verdict {
   transfers = hour.filter(transfer => @covers(transfer))
   made = transfers.count(transfer => transfer.connects())
   gaps = transfers.filter_map(transfer => transfer.gap())
-  (some(shortest), some(longest)) = (gaps.min(), gaps.max())
-    else return Verdict { standing: :missed, text: "no bus" }
+  (some(shortest), some(longest)) = (gaps.min(), gaps.max()) else return Verdict {
+    standing: :missed,
+    text: if plan.can_connect() { "no bus" } else { "can’t work" },
+  }
 
   prove own == transfers
   prove gaps_span(own, shortest, longest)

@@ -153,14 +153,29 @@ pub fn Roster.pool_size(self, route: Route) -> Size {
   @pinch.count(at => @plan.links.joins(@trips[at].route, route))
 }
 
-// Whether a route's bus is still resting when the route next leaves, with no link to make up for
-// it.
-pub fn Roster.rests_too_late(self, route: Route) -> Bool {
-  service = @plan.service(route)
-  until_departure = (-@plan.driving_minutes(route, :usual)).floor_mod(service.headway)
-  linked = Route.all.filter(other => @plan.links.joins(route, other))
-  until_departure < service.rest
-    and @pool_size(route) == linked.sum(it => @plan.buses_alone(it, :usual))
+// Whether a trip's bus is still resting when its route next leaves, with no link to make up for it
+// by saving a bus in that hour.
+pub fn Roster.rests_too_late(self, trip: Trip) -> Bool {
+  due = @trips.first_where(it => it.route == trip.route and it.leaves >= trip.arrives)
+    else return false
+  if due.leaves >= trip.rested(@plan) { return false }
+
+  hour = due.leaves / 60
+  linked = Route.all.filter(route => @plan.links.joins(trip.route, route))
+  @most_busy(linked, hour) == linked.sum(route => @most_busy([route], hour))
+}
+
+// The most buses that are out or resting on these routes at any one minute of the hour.
+fn Roster.most_busy(self, routes: [Route], hour: Int) -> Int {
+  var busy = [0; 60]
+  for trip in @trips {
+    if not routes.has(trip.route) { continue }
+    for minute in max(trip.leaves - hour * 60, 0)..min(trip.rested(@plan) - hour * 60, 60) {
+      busy[minute] += 1
+    }
+  }
+
+  busy.max() else 0
 }
 
 // A bus's trips, in the order that it makes them.

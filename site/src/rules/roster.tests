@@ -111,7 +111,24 @@ test "a rest is marked late if its route leaves during it, and no link saves a b
   leaves_during_rest = trips.any(it => trips[0].arrives <= it.leaves < trips[0].rested(plan))
   is_linked = route.others().any(other => plan.links.joins(route, other))
   saves_a_bus = is_linked and roster.fleet() < Roster(plan.after([:links(:separate)])).fleet()
-  expect roster.rests_too_late(route) == (leaves_during_rest and not saves_a_bus)
+  for trip in trips.filter(it => it.arrives / 60 == 12) {
+    expect roster.rests_too_late(trip) == (leaves_during_rest and not saves_a_bus)
+  }
+}
+
+// The times at which the buses of route 1 leave that then rest too late, from 07:00 to 13:00.
+fn late_rests(changes: [Change]) -> List<Int> {
+  roster = roster_after(changes)
+  late = roster.trips.filter(it => it.route == :riverside and roster.rests_too_late(it))
+  late.map(it => it.leaves - 7 * 60).filter(it => it < 6 * 60)
+}
+
+test "a rest is marked late by its own trip's road, and by what a link saves in its own hour" {
+  expect late_rests([:detour_period(:riverside_clinic, :rush)]) == [0, 30, 60, 90]
+
+  // The link makes up for the clinic at noon, though it saves nothing in the rush.
+  linked: List<Change> = [:detour(:riverside_clinic, true), :links(:one_and_two)]
+  expect late_rests(linked + [:rush_headway(:riverside, 10)]) == List.filled_by(9, i => i * 10)
 }
 
 fn served_after(changes: [Change]) -> List<Place> {

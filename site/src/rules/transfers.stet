@@ -92,15 +92,15 @@ pub fn Transfer.gap(self) -> Int? {
   }
 }
 
-// Buses run for hours on both sides of noon, so the hour from noon stands for any other.
+// Buses run on both sides of noon, and no rush comes near it, so that hour shows the usual service.
 pub const typical_hour = 12
 
-spec fn is_in_the_hour(arriving: Trip, to: Route) -> Bool {
-  12 * 60 <= arriving.arrives < 13 * 60 and to != arriving.route
+spec fn is_in_the_hour(hour: Int, arriving: Trip, to: Route) -> Bool {
+  hour * 60 <= arriving.arrives < hour * 60 + 60 and to != arriving.route
 }
 
-// A transfer from each bus that arrives in a typical hour to each of the other routes.
-pub fn hourly_transfers(roster: Roster) -> List<Transfer> {
+// A transfer from each bus that arrives in the hour to each of the other routes.
+pub fn hourly_transfers(roster: Roster, hour: Int = typical_hour) -> List<Transfer> {
   claim every transfer in result {
     if transfer.outcome is :connects(leaving) {
       leaving.leaves - transfer.arriving.arrives >= roster.plan.changing_time
@@ -111,7 +111,7 @@ pub fn hourly_transfers(roster: Roster) -> List<Transfer> {
   claim every trip in roster.trips {
     every to: Route {
       result.count(it => it.arriving == trip and it.to == to)
-        == if is_in_the_hour(trip, to) { 1 } else { 0 }
+        == if is_in_the_hour(hour, trip, to) { 1 } else { 0 }
     }
   }
 
@@ -124,11 +124,11 @@ pub fn hourly_transfers(roster: Roster) -> List<Transfer> {
     invariant every position, arriving in roster.trips {
       every to: Route {
         transfers.count(it => it.arriving == arriving and it.to == to)
-          == if position < at and is_in_the_hour(arriving, to) { 1 } else { 0 }
+          == if position < at and is_in_the_hour(hour, arriving, to) { 1 } else { 0 }
       }
     }
 
-    if trip.arrives / 60 != typical_hour { continue }
+    if trip.arrives / 60 != hour { continue }
     for to in trip.route.others() { transfers.push(Transfer(roster, trip, to)) }
   }
 

@@ -3,7 +3,6 @@ import storage
 import ../rules/history { History }
 import ../rules/plan { Change, Plan }
 import ../rules/roster { Roster }
-import ../rules/transfers { hourly_transfers }
 
 live saved = storage.slot("plan", Plan {}, on.outside_change: @last_saved = none)
 
@@ -23,7 +22,6 @@ pub live plan = if @draft is some(change) { @kept_plan.after([change]) } else { 
 pub live previous: Plan? = if @plan != @kept_plan { @kept_plan } else { @last_saved }
 
 pub live roster = Roster(@plan)
-pub live transfers = hourly_transfers(@roster)
 pub live can_undo = @steps.value.can_undo()
 pub live can_redo = @steps.value.can_redo()
 

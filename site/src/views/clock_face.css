@@ -1,6 +1,9 @@
 /* It isn't centered vertically, or it would move during a drag whenever the text below it wraps. */
 .dial { width: min(100%, 400px); margin: 0 auto; user-select: none; }
 
+.hour { width: auto; min-height: 28px; padding-block: 0; font-weight: 600; }
+header .hint { flex-basis: 100%; }
+
 path, .track { fill: none; }
 text { text-anchor: middle; dominant-baseline: central; pointer-events: none; }
 
@@ -14,7 +17,7 @@ text { text-anchor: middle; dominant-baseline: central; pointer-events: none; }
 
 .track { stroke: var(--route); stroke-width: 22; stroke-opacity: 0.15; }
 .rest { stroke: var(--route); stroke-width: 22; stroke-opacity: 0.35; }
-.late .rest { stroke: var(--bad); stroke-width: 13; stroke-opacity: 1; }
+.rest.late { stroke: var(--bad); stroke-width: 13; stroke-opacity: 1; }
 
 .thread { stroke: var(--good); stroke-width: 2.5; transition: opacity 150ms; }
 .thread.dimmed { opacity: 0.1; }

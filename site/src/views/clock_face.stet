@@ -1,4 +1,4 @@
-// A typical hour at the square, with a ring for each route and a thread for each connection.
+// An hour at the square, with a ring for each route and a thread for each connection.
 import icons { Icon }
 import page
 import ../drawing/dial
@@ -6,8 +6,9 @@ import ../drawing/geometry { Point }
 import ../rules/pairings { Pairing }
 import ../rules/settings { Setting }
 import ../rules/town { Route }
-import ../rules/transfers { typical_hour }
+import ../rules/trips { Trip }
 import ../rules/words
+import ../state/clock
 import ../state/desk
 import ../state/playback
 import ./marks { RouteMark }
@@ -57,6 +58,7 @@ pub view ClockFace() {
   <section class="panel clock-face">
     <header>
       <h2>"An hour at the square"</h2>
+      <HourPicker/>
       <p class="hint">"Drag a departure to move it."</p>
     </header>
     <svg
@@ -85,6 +87,22 @@ pub view ClockFace() {
       for i, pairing in pairings.all() key i { <PairingChip pairing={pairing}/> }
     </ul>
   </section>
+}
+
+view HourPicker() {
+  <select
+    class="hour"
+    aria-label="Hour on the clock"
+    value={clock.hour}
+    on.change={clock.set_hour(value)}
+  >
+    for hour in desk.plan.first_hour..desk.plan.last_hour {
+      is_rush = desk.plan.varies() and desk.plan.period_at(hour * 60) == :rush
+      <option value="{hour}">
+        "{words.span(hour * 60, hour * 60 + 60)}{if is_rush { ", rush" } else { "" }}"
+      </option>
+    }
+  </select>
 }
 
 view Rim() {
@@ -116,20 +134,25 @@ view Hand() {
   <text class="time">{words.time_of_day(playback.minute)}</text>
 }
 
+fn arrivals_on(route: Route) -> List<Trip> {
+  desk.roster.trips.filter(it => it.route == route and it.arrives / 60 == clock.hour)
+}
+
 view Ring(route: Route) {
-  <g class="ring route-{route.number}" class.late={desk.roster.rests_too_late(route)}>
+  <g class="ring route-{route.number}">
     <circle class="track" r={dial.ring_radius(route)}/>
-    for i, trip in desk.roster.trips.filter(
-      it => it.route == route and it.arrives / 60 == typical_hour
-    )
-        key i {
-      <path class="rest" d={dial.sweep(route, trip.arrives, route, trip.rested(desk.plan))}/>
+    for i, trip in arrivals_on(route) key i {
+      <path
+        class="rest"
+        class.late={desk.roster.rests_too_late(trip)}
+        d={dial.sweep(route, trip.arrives, route, trip.rested(desk.plan))}
+      />
     }
   </g>
 }
 
 view Threads() {
-  for i, transfer in desk.transfers key i {
+  for i, transfer in clock.transfers key i {
     :connects(leaving) = transfer.outcome else continue
     arriving = transfer.arriving
     <path
@@ -143,16 +166,17 @@ view Threads() {
 // Browsers ignore `touch-action` on a part of an SVG, so a departure stops the scroll itself. The
 // rest of the clock still scrolls the page.
 view Markers(route: Route) {
-  live trips = desk.roster.trips.filter(it => it.route == route and it.leaves / 60 == typical_hour)
+  live departures =
+    desk.roster.trips.filter(it => it.route == route and it.leaves / 60 == clock.hour)
 
   <g class="route-{route.number}">
-    for i, trip in @trips key i {
+    for i, trip in arrivals_on(route) key i {
       <g class="arrival" transform="translate({dial.on_ring(route, trip.arrives).pair()})">
         <title>"Route {route.number} arrives at {words.past_the_hour(trip.arrives)}"</title>
         <circle r="7.5"/>
       </g>
     }
-    for i, trip in @trips key i {
+    for i, trip in @departures key i {
       <g
         class="departure"
         on.pointerdown={take_hold(route, event)}
@@ -168,7 +192,7 @@ view Markers(route: Route) {
 }
 
 view PairingChip(pairing: Pairing) {
-  verdict = pairing.verdict(desk.plan, desk.transfers)
+  verdict = pairing.verdict(desk.plan, clock.transfers)
 
   <li
     class={verdict.standing.name}

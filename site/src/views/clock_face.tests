@@ -4,14 +4,14 @@ import random
 import test_tabs { css, open_tab }
 import ../drawing/geometry { Point }
 import ../rules/plan { MinutePast, Plan }
-import ./helpers { open_plan, uneven_plan }
+import ./helpers { enter, open_plan, set_clock, uneven_plan }
 
 with test_tabs
 
 test "the clock has each route's minutes, and a thread for every connection" {
   tab = open_tab("/")
   expect tab.texts(css(".departure")) == ["00", "30", "02", "32", "00", "30"]
-  expect tab.count(css(".thread")) == 12 and tab.count(css(".ring.late")) == 0
+  expect tab.count(css(".thread")) == 12 and tab.count(css(".rest.late")) == 0
   expect tab.texts(css(".pairings .met b"))
     == ["7 min", "5 min", "7 min", "7 min", "7 min", "9 min"]
 }
@@ -29,9 +29,9 @@ test "a rest that runs past a departure is marked until a link makes up for it" 
   tab = open_tab("/")
   tab.click("Route 1 via Clinic")
   tab.click("Link 1 + 3")
-  expect tab.count(css(".ring.late")) == 1 and tab.count(css(".ring.late.route-1")) == 1
+  expect tab.count(css(".rest.late")) == 2 and tab.count(css(".route-1 .rest.late")) == 2
   tab.click("Link 1 + 2")
-  expect tab.count(css(".ring.late")) == 0
+  expect tab.count(css(".rest.late")) == 0
 }
 
 test "only some buses meet an hourly route, and its thread runs from :25 to :32" {
@@ -265,4 +265,83 @@ test "wherever a departure is held, it moves as far as it's turned, to the neare
     tab.click("Undo")
     expect tab.stored(:local, "plan") == json.encode(plan_to_turn()) and tab.is_disabled("Undo")
   }
+}
+
+fn hourly(tab: test_tabs.BrowserTab) -> Text { tab.texts(css(".scoreboard dd"))[0] }
+
+test "the clock shows the rush's extra departures only in a rush hour" {
+  tab = open_plan(Plan {}.after([:rush_headway(:riverside, 15)]))
+  expect tab.value("Hour on the clock") == "12" and hourly(tab) == "12 of 12"
+  expect tab.texts(css(".route-1 .departure")) == ["00", "30"]
+  expect tab.texts(css(".hour option"))[1..3] == ["08:00 to 09:00, rush", "09:00 to 10:00"]
+  set_clock(tab, 8)
+  expect hourly(tab) == "12 of 16" and tab.texts(css(".pairings b"))[0] == "2 of 4 work"
+  expect tab.texts(css(".route-1 .departure")) == ["00", "15", "30", "45"]
+  expect tab.count(css(".thread")) == 12
+}
+
+test "a detour for the rush only is a minute short in the rush only" {
+  tab = open_plan(Plan {}.after([:detour_period(:station_school, :rush)]))
+  set_clock(tab, 8)
+  expect hourly(tab) == "10 of 12" and tab.count(css(".route-3 .rest.late")) == 2
+  expect tab.texts(css(".pairings .missed > *")) == ["3", "1", "1 min short"]
+  set_clock(tab, 9)
+  expect hourly(tab) == "12 of 12" and tab.count(css(".rest.late")) == 0
+}
+
+test "the hour after a rush has the arrivals of the rush's last trips" {
+  tab = open_plan(Plan {}.after([
+    :rush_headway(:hillside, 10), :detour_period(:hillside_clinic, :rush),
+    :detour_period(:hillside_school, :rush),
+  ]))
+  set_clock(tab, 9)
+  expect hourly(tab) == "14 of 18" and tab.texts(css(".route-2 .departure")) == ["02", "32"]
+  expect tab.count(css(".route-2 .arrival")) == 5 and tab.count(css(".route-2 .rest")) == 5
+  for (minute, count) in [(3, 1), (13, 1), (23, 2), (53, 1)] {
+    place = "translate({dial.on_ring(:hillside, minute).pair()})"
+    expect tab.count(css(".route-2 .arrival[transform='{place}']")) == count
+  }
+}
+
+test "a pair says so if the day's first or last hour has no bus for it" {
+  tab = open_plan(Plan {}.after([
+    :headway(:riverside, 60), :leaves_at(:riverside, 40), :headway(:station, 60),
+  ]))
+  set_clock(tab, 7)
+  expect tab.texts(css(".pairings b"))[..2] == ["no bus", "no bus"]
+  expect tab.count(css(".route-1 .arrival")) == 0
+  set_clock(tab, 18)
+  expect tab.texts(css(".pairings b"))[..2] == ["27 min wait", "no bus"]
+
+  enter(tab, "Longest wait", "2")
+  expect tab.texts(css(".pairings b")) == List.filled(6, Text("can’t work"))
+}
+
+test "the clock's hour stays inside the day, and is neither saved nor undone" {
+  tab = open_tab("/")
+  expect tab.count(css(".hour option")) == 12 and not tab.has_text(css(".hour"), "rush")
+  at_first = all_stored(tab)
+  set_clock(tab, 18)
+  expect all_stored(tab) == at_first and tab.is_disabled("Undo")
+  enter(tab, "Last hour", "16")
+  expect tab.value("Hour on the clock") == "15" and hourly(tab) == "6 of 12"
+  tab.click("Undo")
+  expect tab.value("Hour on the clock") == "18"
+  set_clock(tab, 7)
+  enter(tab, "First hour", "9")
+  expect tab.value("Hour on the clock") == "9"
+  tab.reload()
+  expect tab.value("Hour on the clock") == "12"
+}
+
+test "one of the rush's extra departures can be dragged, and takes the usual ones with it" {
+  tab = open_plan(Plan {}.after([:rush_headway(:hillside, 15)]))
+  set_clock(tab, 8)
+  tab.hover(css(".route-2 .departure", text: "17"))
+  tab.pointer_down()
+  end = dial.on_ring(:hillside, 21)
+  tab.point_at(css(".dial"), end.x, end.y)
+  tab.pointer_up()
+  expect tab.texts(css(".route-2 .departure")) == ["06", "21", "36", "51"]
+  expect tab.value("Route 2 departure") == "6"
 }

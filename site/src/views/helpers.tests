@@ -38,3 +38,5 @@ pub fn uneven_plan() -> Plan {
     last_hour: 17,
   }
 }
+
+pub fn set_clock(tab: BrowserTab, hour: Int) { tab.type("Hour on the clock", "{hour}") }

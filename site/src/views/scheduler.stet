@@ -3,6 +3,7 @@ import icons { Icon }
 import ../rules/advice
 import ../rules/news
 import ../rules/plan { Plan }
+import ../rules/transfers { hourly_transfers }
 import ../rules/words
 import ../state/desk
 
@@ -27,13 +28,14 @@ pub view Scheduler() {
 
 view Answer(plan: Plan) {
   live found = advice.suggestions(plan)
+  live total = hourly_transfers(desk.roster).size
 
   if @found.is_empty() {
     <p>"No other links or departure times would save a bus or add a connection."</p>
   }
   for i, suggestion in @found key i {
     score = suggestion.score
-    outcome = "{words.buses(score.buses)}, {score.connections} of {desk.transfers.size} connections"
+    outcome = "{words.buses(score.buses)}, {score.connections} of {@total} connections"
     <div class="suggestion">
       <p><b>{outcome}</b><span class="hint">{news.describe(suggestion.changes)}</span></p>
       <button class="small" aria-label="Use {outcome}" on.click={desk.apply(suggestion.changes)}>

@@ -4,12 +4,13 @@ import ../rules/plan { Plan }
 import ../rules/roster { Roster }
 import ../rules/town { Place }
 import ../rules/words
+import ../state/clock
 import ../state/desk
 
 pub view Scoreboard() {
   live fleet = desk.roster.fleet()
   live fleet_before = Roster(desk.previous else desk.plan).fleet()
-  live made = desk.transfers.count(transfer => transfer.connects())
+  live made = clock.transfers.count(transfer => transfer.connects())
 
   <section
     class="scoreboard"
@@ -37,9 +38,9 @@ pub view Scoreboard() {
       }
     </div>
     <dl>
-      <div class.short={@made < desk.transfers.size}>
+      <div class.short={@made < clock.transfers.size}>
         <dt>"hourly connections"</dt>
-        <dd>"{@made} of {desk.transfers.size}"</dd>
+        <dd>"{@made} of {clock.transfers.size}"</dd>
       </div>
       <div>
         <dt>"places served"</dt>
