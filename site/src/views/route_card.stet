@@ -27,9 +27,6 @@ pub view RouteCard(route: Route) {
       </p>
     </header>
     <CycleBar route={route} period={:usual} is_linked={not @partners.is_empty()}/>
-    if @differs_in_rush {
-      <CycleBar route={route} period={:rush} is_linked={not @partners.is_empty()}/>
-    }
     <div>
       for detour in route.detours() {
         <DetourSwitch detour={detour}/>
@@ -47,9 +44,14 @@ pub view RouteCard(route: Route) {
         />
       }
     </Choices>
-    <RushFrequency route={route}/>
     <Stepper setting={:rest(route)} label="Rest after a trip (min)" name="{name} rest"/>
     <Stepper setting={:leaves_at(route)} label="Leaves at (min past)" name="{name} departure"/>
+    <RushFrequency route={route}/>
+
+    // This comes last, so that it doesn't move a button that's being pressed.
+    if @differs_in_rush {
+      <CycleBar route={route} period={:rush} is_linked={not @partners.is_empty()}/>
+    }
   </section>
 }
 

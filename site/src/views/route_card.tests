@@ -188,5 +188,5 @@ test "a card gives the rush's sum too, just where that or the frequency differs"
     "Rush: 28 driving + 4 rest = 32 min, 28 to spare",
   ]
   expect Route.all.map(route => tab.count(css(".route-{route.number} figure"))) == [2, 1, 2]
-  expect tab.count(css(".route-1 figure + figure .box")) == 3
+  expect tab.count(css(".route-1 figure:last-child .box")) == 3
 }
