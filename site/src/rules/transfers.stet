@@ -135,6 +135,22 @@ pub fn hourly_transfers(roster: Roster, hour: Int = typical_hour) -> List<Transf
   transfers
 }
 
+// A transfer from each of the day's trips to each of the other routes.
+pub fn daily_transfers(roster: Roster) -> List<Transfer> {
+  claim result.size == 2 * roster.trips.size
+  claim every at, trip in roster.trips {
+    result[2 * at] == Transfer(roster, trip, trip.route.others()[0])
+      and result[2 * at + 1] == Transfer(roster, trip, trip.route.others()[1])
+  }
+
+  var transfers = List<Transfer>()
+  for trip in roster.trips {
+    for to in trip.route.others() { transfers.push(Transfer(roster, trip, to)) }
+  }
+
+  transfers
+}
+
 // The typical hour has an arrival on every route, and every route leaves again after it. So the
 // hour's transfers cover every pair of routes, and none of them is `last_has_gone`.
 pub proof fn the_typical_hour_is_full(roster: Roster, route: Route) {

@@ -9,11 +9,24 @@
   padding-block: 3px;
 }
 
-.hours, .lane { position: relative; grid-column: 2; }
-.hours { height: 18px; }
+.hours, .rushes, .lane { position: relative; grid-column: 2; }
+.hours, .rushes { height: 18px; }
 .hours span { position: absolute; translate: -50%; }
 .lane { height: 28px; border-radius: 4px; background: var(--sunken); }
 .lane span { position: absolute; }
+
+.rush {
+  position: absolute;
+  inset-block: 0;
+  border-radius: 4px;
+  background: var(--bus);
+  color: var(--bus-ink);
+  font-size: 0.8rem;
+  font-weight: 700;
+  line-height: 18px;
+  text-align: center;
+  cursor: default;
+}
 
 .trip {
   inset-block: 0;

@@ -1,12 +1,19 @@
 // Each bus's day as a strip of trips and rests.
 import ../rules/news
+import ../rules/plan { Rush }
 import ../rules/roster { Bus }
 import ../rules/words
 import ../state/desk
 import ../state/playback
 import ./marks { BusMark }
 
-live end = desk.roster.trips.map(trip => trip.rested(desk.plan)).max() else desk.plan.day_end()
+live last_rested =
+  desk.roster.trips.map(trip => trip.rested(desk.plan)).max() else desk.plan.day_end()
+
+live rushes: List<Rush> = if desk.plan.varies() { desk.plan.rushes() } else { [] }
+
+// The day's last trip may be over before a rush is.
+live end = max(@last_rested, @rushes.last()?.end else 0)
 
 fn percent_for(minutes: F64) -> F64 { (minutes * 100.0 / F64(@end - playback.start)).round_to(3) }
 
@@ -28,10 +35,28 @@ pub view DayChart() {
           }
         </div>
       </div>
+      if not @rushes.is_empty() { <Rushes/> }
       for bus in 0..desk.roster.fleet() { <Strip bus={bus}/> }
     </div>
     <p class="reasons">{news.reasons_for_fleet(desk.roster).join(" ")}</p>
   </section>
+}
+
+view Rushes() {
+  <div class="strip">
+    <div class="rushes">
+      for i, rush in @rushes key i {
+        <span
+          class="rush"
+          style.left="{percent_at(rush.start)}%"
+          style.width="{percent_for(F64(rush.end - rush.start))}%"
+          data-tip={words.span(rush.start, rush.end)}
+        >
+          "Rush"
+        </span>
+      }
+    </div>
+  </div>
 }
 
 view Strip(bus: Bus) {

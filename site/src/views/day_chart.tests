@@ -1,4 +1,5 @@
 import test_tabs { css, open_tab }
+import ../rules/plan { Plan }
 import ./helpers { open_plan, uneven_plan }
 
 with test_tabs
@@ -37,4 +38,18 @@ test "a trip's tip and its rest are its own route's" {
   expect tab.attribute(css(".bus-1 .trip:first-child"), "data-tip") == "08:13 to 08:41"
   expect tab.attribute(css(".bus-1 .pause:nth-child(2)"), "style") == "left: 7.206%; width: 0.527%;"
   expect tab.attribute(css(".hours span", text: "09:00"), "style") == "left: 10.545%;"
+}
+
+test "the chart marks the rushes, as they're cut, only if the plan varies" {
+  tab = open_plan(Plan { morning_start: 6, morning_hours: 3, afternoon_start: 18 })
+  expect tab.count(css(".rush")) == 0
+  tab.click("Route 1 via Clinic")
+  expect tab.count(css(".rush")) == 0
+  tab.click("Route 1 via Clinic: Outside the rush")
+
+  // The last bus has rested by 18:59, but the chart runs for the 720 minutes to the rush's end.
+  expect tab.texts(css(".rush")) == ["Rush", "Rush"]
+  expect tab.attribute(css(".rush:first-child"), "style") == "left: 0%; width: 16.667%;"
+  expect tab.attribute(css(".rush:last-child"), "style") == "left: 91.667%; width: 8.333%;"
+  expect tab.attribute(css(".rush:last-child"), "data-tip") == "18:00 to 19:00"
 }

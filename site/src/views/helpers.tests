@@ -1,7 +1,7 @@
 // What the page tests share.
 import json
 import test_tabs { BrowserTab, css, open_blank_tab }
-import ../rules/plan { Plan, Service }
+import ../rules/plan { Change, Plan, Service }
 import ../rules/town { Detour }
 
 // Opens the page as a clerk would who had saved this plan.
@@ -40,3 +40,16 @@ pub fn uneven_plan() -> Plan {
 }
 
 pub fn set_clock(tab: BrowserTab, hour: Int) { tab.type("Hour on the clock", "{hour}") }
+
+// Every route is hourly but for the longest rushes, which have every detour. No plan gives the
+// scheduler more to try.
+pub fn peakiest_plan() -> Plan {
+  service = Service { headway: 60, rush_headway: 10, rest: 15 }
+  Plan {
+    services: [service, Service { ..service, leaves_at: 2 }, service],
+    first_hour: 5,
+    last_hour: 23,
+    morning_hours: 3,
+    afternoon_hours: 3,
+  }.after(Detour.all.map(detour => Change.detour_period(detour, :rush)))
+}

@@ -60,7 +60,7 @@ dd { margin: 0; color: #fff; font-size: 1.25rem; font-weight: 700; line-height: 
 }
 
 @media (max-width: 1250px) {
-  dl div + div { display: none; }
+  dl div:not(.connections) { display: none; }
 }
 
 @media (max-width: 900px) {
@@ -69,7 +69,9 @@ dd { margin: 0; color: #fff; font-size: 1.25rem; font-weight: 700; line-height: 
   .fleet { display: grid; font-size: 0.7rem; line-height: 1; text-align: center; }
   .fleet b { font-size: 2.1rem; }
   .news strong, dd { font-size: 0.95rem; }
-  dl { max-width: 84px; }
+  dl { flex-direction: column; gap: 1px; }
+  dd { line-height: 1.05; }
+  dl:not(:has(.connections + .connections)) { max-width: 84px; }
   dt { font-size: 0.68rem; line-height: 1.15; }
 }
 

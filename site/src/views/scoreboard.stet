@@ -3,6 +3,7 @@ import ../rules/news
 import ../rules/plan { Plan }
 import ../rules/roster { Roster }
 import ../rules/town { Place }
+import ../rules/transfers { Transfer, daily_transfers }
 import ../rules/words
 import ../state/clock
 import ../state/desk
@@ -10,7 +11,6 @@ import ../state/desk
 pub view Scoreboard() {
   live fleet = desk.roster.fleet()
   live fleet_before = Roster(desk.previous else desk.plan).fleet()
-  live made = clock.transfers.count(transfer => transfer.connects())
 
   <section
     class="scoreboard"
@@ -38,10 +38,10 @@ pub view Scoreboard() {
       }
     </div>
     <dl>
-      <div class.short={@made < clock.transfers.size}>
-        <dt>"hourly connections"</dt>
-        <dd>"{@made} of {clock.transfers.size}"</dd>
-      </div>
+      <Connections label="hourly connections" transfers={clock.transfers}/>
+      if desk.plan.varies() {
+        <Connections label="connections a day" transfers={daily_transfers(desk.roster)}/>
+      }
       <div>
         <dt>"places served"</dt>
         <dd>"{Place.all.count(place => desk.roster.serves(place))} of {Place.all.size}"</dd>
@@ -49,6 +49,15 @@ pub view Scoreboard() {
       <div><dt>"trips a day"</dt><dd>"{desk.roster.trips.size}"</dd></div>
     </dl>
   </section>
+}
+
+view Connections(label: Str, transfers: [Transfer]) {
+  made = transfers.count(transfer => transfer.connects())
+
+  <div class="connections" class.short={made < transfers.size}>
+    <dt>{label}</dt>
+    <dd>"{made} of {transfers.size}"</dd>
+  </div>
 }
 
 view BusPicture(is_new: Bool, is_saved: Bool) {

@@ -1,4 +1,5 @@
 import test_tabs { css, open_tab }
+import ./helpers { open_plan, peakiest_plan }
 
 with test_tabs
 
@@ -28,4 +29,30 @@ test "the riders' times and the hours change the totals" {
   }
 
   expect tab.texts(css(".scoreboard dd")) == ["8 of 12", "0 of 3", "42"]
+}
+
+test "the totals have the day's connections just while the plan varies" {
+  tab = open_tab("/")
+  totals = css(".fleet, .scoreboard dd")
+  tab.click("Route 1 every 15 minutes in the rush")
+  expect tab.texts(css(".scoreboard dt"))
+    == ["hourly connections", "connections a day", "places served", "trips a day"]
+  expect tab.texts(totals) == ["4 buses", "12 of 12", "138 of 160", "0 of 3", "80"]
+  tab.click("Route 1 via Clinic")
+  tab.click("Route 1 via Clinic: Outside the rush")
+  expect tab.texts(totals) == ["4 buses", "10 of 12", "123 of 160", "1 of 3", "80"]
+
+  tab.click("Start over")
+  tab.click("Route 3 via School")
+  expect tab.texts(totals) == ["4 buses", "10 of 12", "1 of 3", "72"]
+  tab.click("Route 3 via School: Rush only")
+  expect tab.texts(totals) == ["4 buses", "12 of 12", "130 of 144", "1 of 3", "72"]
+}
+
+test "one fleet is counted for the whole day, however quiet noon is, and a phone shows its connections" {
+  tab = open_plan(peakiest_plan())
+  expect tab.texts(css(".fleet, .scoreboard dd"))
+    == ["15 buses", "0 of 6", "150 of 288", "3 of 3", "144"]
+  tab.resize(360, 800)
+  expect tab.texts(css(".scoreboard dd")) == ["0 of 6", "150 of 288"]
 }
