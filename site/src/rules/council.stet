@@ -2,7 +2,9 @@
 import json { Json }
 import ./advice { Score }
 import ./plan { Plan }
+import ./roster { Roster }
 import ./town { Detour, Place }
+import ./transfers { hourly_transfers }
 import ./words
 
 pub table Request | title: Str                    | headway: Int | buses: Int | connections: Int {
@@ -22,6 +24,12 @@ fn Request.places(self) -> List<Place> {
     :everywhere | :lean => Place.all
     :frequent => []
   }
+}
+
+// The council counts the whole fleet, but only noon's connections.
+pub fn score_of(plan: Plan) -> Score {
+  roster = Roster(plan)
+  Score { buses: roster.fleet(), connections: hourly_transfers(roster).count(it => it.connects()) }
 }
 
 pub data Condition { text: Text, is_met: Bool }

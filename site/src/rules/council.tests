@@ -1,9 +1,9 @@
-import ./plan { Change }
+import ./plan { Change, Period }
 import ./town { Route }
 
 fn met_by(changes: [Change]) -> List<Request> {
   plan = Plan {}.after(changes)
-  Request.all.filter(request => request.is_met(plan, advice.score_of(plan)))
+  Request.all.filter(request => request.is_met(plan, score_of(plan)))
 }
 
 test "every request can be met, and none is at the start" {
@@ -43,4 +43,20 @@ test "each condition holds at its limit, and fails one step past it" {
   for unfair in [Change.rest(:station, 3), :changing_time(2), :longest_wait(11)] {
     expect school_ticks([unfair]) == [true, true, true, false]
   }
+}
+
+test "a rush frequency or a part-day detour meets no request" {
+  expect school_ticks([:headway(:station, 60), :rush_headway(:station, 30)])
+    == [false, true, true, true]
+  for period in Period.all {
+    expect school_ticks([:detour_period(:hillside_school, period)]) == [false, true, true, true]
+  }
+}
+
+test "the council counts the rush's buses, and not its connections" {
+  school = Change.detour(:hillside_school, true)
+  expect score_of(Plan {}.after([school, :rush_headway(:riverside, 15)]))
+    == Score { buses: 4, connections: 12 }
+  expect met_by([school, :rush_headway(:riverside, 15)]).is_empty()
+  expect met_by([school, :detour_period(:station_supermarket, :rush)]) == [Request.school]
 }

@@ -1,14 +1,13 @@
 // The council's requests. One that has been met keeps its stamp when the plan moves on.
 import icons { Icon }
 import storage
-import ../rules/advice
 import ../rules/council { Request }
 import ../state/desk
 import ../state/notices
 
 live stamps = storage.slot("stamps", Set<Request>())
-live score = advice.score_of(desk.plan)
-live kept_score = advice.score_of(desk.kept_plan)
+live score = council.score_of(desk.plan)
+live kept_score = council.score_of(desk.kept_plan)
 live met_now = Request.all.filter(request => request.is_met(desk.kept_plan, @kept_score))
 
 task award_stamps {
@@ -29,6 +28,11 @@ pub view Requests() {
     <div>
       for request in Request.all { <Letter request={request}/> }
     </div>
+    if desk.plan.varies() {
+      <p class="hint">
+        "The council counts every bus, but only usual frequencies, all-day detours and noon’s connections."
+      </p>
+    }
   </section>
 }
 

@@ -1,4 +1,5 @@
 import test_tabs { css, open_tab }
+import ./helpers { set_clock }
 
 with test_tabs
 
@@ -32,4 +33,15 @@ test "a drag that's called off earns no stamp, though it passed a plan that woul
   tab.press("escape")
   tab.pointer_up()
   expect tab.texts(css(".tally")) == ["0 of 5 approved"]
+}
+
+test "the council goes by noon, whatever the clock shows, and says so if the plan varies" {
+  tab = open_tab("/")
+  set_clock(tab, 18)
+  tab.click("Route 3 via Supermarket")
+  expect not tab.has_text(css(".requests"), "noon’s connections")
+  tab.click("Route 3 via Supermarket: Rush only")
+  expect tab.has_text(css(".requests"), "noon’s connections")
+  tab.click("Route 2 via School")
+  expect tab.texts(css(".scoreboard dd"))[0] == "6 of 12" and tab.count(css(".school .stamp")) == 1
 }
