@@ -2,13 +2,20 @@
 import ./pattern { Rhythm }
 import ./plan { Change, Links, MinutePast, Plan, is_same_service, only_links_and_times }
 import ./roster { Roster }
-import ./transfers { hourly_transfers }
+import ./timings { Timings }
+import ./town { Route }
+import ./transfers { Transfer, daily_transfers, hourly_transfers }
 
 pub data Score { buses: Int, connections: Int }
 
+// The changes of bus that the scheduler goes by.
+pub fn counted_transfers(roster: Roster) -> List<Transfer> {
+  if roster.plan.varies() { daily_transfers(roster) } else { hourly_transfers(roster) }
+}
+
 pub fn score_of(plan: Plan) -> Score {
   roster = Roster(plan)
-  Score { buses: roster.fleet(), connections: hourly_transfers(roster).count(it => it.connects()) }
+  Score { buses: roster.fleet(), connections: counted_transfers(roster).count(it => it.connects()) }
 }
 
 type Aim = fewest_buses | most_connections
@@ -39,7 +46,7 @@ pub fn suggestions(plan: Plan) -> List<Suggestion> {
 
   var found = List<Suggestion>()
   for aim in Aim.all {
-    changes = search(plan, aim)
+    changes = if plan.varies() { search_day(plan, aim) } else { search_hour(plan, aim) }
     score = score_of(plan.after(changes))
     if aim.rank(score) < aim.rank(score_of(plan)) and found.all(it => it.score != score) {
       found.push(Suggestion { changes, score })
@@ -51,7 +58,7 @@ pub fn suggestions(plan: Plan) -> List<Suggestion> {
 
 // Of the plans that rank best, this picks one that takes the fewest and smallest changes. Only the
 // gaps between the routes matter, so it's enough to turn two of them against the first.
-fn search(plan: Plan, aim: Aim) -> List<Change> {
+fn search_hour(plan: Plan, aim: Aim) -> List<Change> {
   claim only_links_and_times(result)
 
   rhythms = pattern.rhythms_of(plan)
@@ -66,12 +73,61 @@ fn search(plan: Plan, aim: Aim) -> List<Change> {
         score = Score { buses: pattern.buses(moved, links), connections }
         change_count: Int = shifts.count(it => it != 0) + if links == plan.links { 0 } else { 1 }
         rank = (aim.rank(score), change_count, shifts.sum(it => it.abs()))
-        if rank < best_rank { (best, best_rank) = (changes_to(plan, links, moved), rank) }
+        if rank < best_rank {
+          (best, best_rank) = (changes_to(plan, links, moved.map(it => it.leaves_at)), rank)
+        }
       }
     }
   }
 
   best
+}
+
+// The rushes stay where they are, so here it isn't just the gaps that matter, and each route is
+// tried at every minute. The fewest and smallest changes still settle a tie.
+fn search_day(plan: Plan, aim: Aim) -> List<Change> {
+  claim only_links_and_times(result)
+
+  timings = Timings(plan)
+  var best = List<Change>(), best_rank: ((Int, Int), Int, Int) = (aim.rank(score_of(plan)), 0, 0)
+  (ones, twos, threes) =
+    (distances(plan, :riverside), distances(plan, :hillside), distances(plan, :station))
+  for one, first in ones {
+    for two, second in twos {
+      for three, third in threes {
+        connections = timings.connections(one, two, three)
+        moves = min(first, 1) + min(second, 1) + min(third, 1)
+        distance = first + second + third
+
+        // Most timings can't win even with one bus, or with all three routes linked, which is the
+        // fewest that any links need.
+        if (aim.rank(Score { buses: 1, connections }), moves, distance) >= best_rank { continue }
+        fewest = timings.buses(one, two, three, :all_three)
+        if (aim.rank(Score { buses: fewest, connections }), moves, distance) >= best_rank {
+          continue
+        }
+
+        for links in Links.all {
+          score = Score { buses: timings.buses(one, two, three, links), connections }
+          rank = (aim.rank(score), moves + if links == plan.links { 0 } else { 1 }, distance)
+          if rank < best_rank {
+            (best, best_rank) = (changes_to(plan, links, [one, two, three]), rank)
+          }
+        }
+      }
+    }
+  }
+
+  best
+}
+
+// How far a route would move, the shorter way round, to leave at each of its first minutes.
+fn distances(plan: Plan, route: Route) -> List<Int> {
+  service = plan.service(route)
+  List.filled_by(service.headway, minute => {
+    later = (minute - service.leaves_at).floor_mod(service.headway)
+    min(later, service.headway - later)
+  })
 }
 
 // Each number of minutes, earlier or later, that gives a route different departures.
@@ -85,14 +141,13 @@ fn gentlest(shifts: [Int]) -> List<Int> {
   shifts.map(shift => shift - middle)
 }
 
-fn changes_to(plan: Plan, links: Links, rhythms: [Rhythm]) -> List<Change> {
+fn changes_to(plan: Plan, links: Links, minutes: [Int]) -> List<Change> {
   var changes = List<Change>()
   if links != plan.links { changes.push(:links(links)) }
-  for rhythm in rhythms {
-    minute = MinutePast(rhythm.leaves_at.floor_mod(rhythm.headway))
-    if minute != plan.service(rhythm.route).first_minute() {
-      changes.push(:leaves_at(rhythm.route, minute))
-    }
+  for route in Route.all {
+    service = plan.service(route)
+    minute = MinutePast(minutes[Int(route)].floor_mod(service.headway))
+    if minute != service.first_minute() { changes.push(:leaves_at(route, minute)) }
   }
 
   changes

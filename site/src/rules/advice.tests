@@ -1,4 +1,6 @@
 import ./helpers { steady }
+import ./plan { Headway, Period }
+import ./town { Detour }
 
 test "the quick count of an hour agrees with the roster" (drawn: Plan) {
   plan = steady(drawn)
@@ -46,12 +48,103 @@ fn every_score(plan: Plan) -> List<Score> {
 test "the scheduler offers the cheapest and the best connected of all plans" (drawn: Plan) {
   set_time_limit(120s)
   plan = steady(drawn)
-  now = score_of(plan)
-  scores = every_score(plan)
+  expect suggestions(plan).map(it => it.score) == best_of(every_score(plan), score_of(plan))
+}
+
+// The cheapest and the best connected of the scores, unless the clerk has them already.
+fn best_of(scores: [Score], now: Score) -> List<Score> {
   cheapest = scores.min_by(it => (it.buses, -it.connections)) else panic("no scores")
   best_connected = scores.min_by(it => (-it.connections, it.buses)) else panic("no scores")
   var wanted = List<Score>()
   if cheapest != now { wanted.push(cheapest) }
   if best_connected != now and best_connected != cheapest { wanted.push(best_connected) }
-  expect suggestions(plan).map(it => it.score) == wanted
+  wanted
+}
+
+test "the quick count of a day agrees with the roster" (plan: Plan, minutes: [MinutePast; 3]) {
+  set_time_limit(120s)
+  timings = Timings(plan)
+  moved = plan.after(Route.all.map(route => Change.leaves_at(route, minutes[Int(route)])))
+  [one, two, three] = moved.services.map(it => it.first_minute())[..] else panic("three routes")
+  expect timings.connections(one, two, three)
+    == daily_transfers(Roster(moved)).count(it => it.connects())
+  for links in Links.all {
+    expect timings.buses(one, two, three, links) == Roster(moved.after([:links(links)])).fleet()
+  }
+}
+
+// A score, and how many changes it takes to get it.
+data Option { score: Score, changes: Int }
+
+// Every way to link and time the routes of a plan that varies.
+fn every_option(plan: Plan) -> List<Option> {
+  timings = Timings(plan)
+  var options = List<Option>()
+  for one in 0..plan.services[0].headway {
+    for two in 0..plan.services[1].headway {
+      for three in 0..plan.services[2].headway {
+        var moves = 0
+        for i, minute in [one, two, three] {
+          if minute != plan.services[i].first_minute() { moves += 1 }
+        }
+
+        connections = timings.connections(one, two, three)
+        for links in Links.all {
+          score = Score { buses: timings.buses(one, two, three, links), connections }
+          options.push(Option { score, changes: moves + if links == plan.links { 0 } else { 1 } })
+        }
+      }
+    }
+  }
+
+  options
+}
+
+// Two routes are kept frequent, so that there are few enough options to list.
+type Frequent = Headway where it <= 20
+
+test "for a plan that varies, it offers the best of the whole day, by the fewest changes" (
+  drawn: Plan,
+  free: Route,
+  headways: [Frequent; 2],
+  detour: Detour,
+  period: Period,
+) {
+  set_time_limit(120s)
+  others = free.others()
+  plan = drawn.after([
+    :headway(others[0], headways[0]),
+    :headway(others[1], headways[1]),
+    :detour_period(detour, period),
+  ])
+  options = every_option(plan)
+  found = suggestions(plan)
+  expect found.map(it => it.score) == best_of(options.map(it => it.score), score_of(plan))
+  for suggestion in found {
+    expect options.all(it => it.score != suggestion.score or it.changes >= suggestion.changes.size)
+  }
+}
+
+test "no links and times beat the advice, whatever the frequencies" (
+  drawn: Plan,
+  links: Links,
+  minutes: [MinutePast; 3],
+) {
+  set_time_limit(120s)
+  plan = drawn.after([:detour_period(:station_school, :rush)])
+  rival = score_of(
+    plan.after(
+      [Change.links(links)] + Route.all.map(route => Change.leaves_at(route, minutes[Int(route)]))
+    )
+  )
+  offered = suggestions(plan).map(it => it.score) + [score_of(plan)]
+  for aim in Aim.all { expect offered.any(it => aim.rank(it) <= aim.rank(rival)) }
+}
+
+test "the rushes' times make no difference to the advice on a plan that doesn't vary" (
+  drawn: Plan,
+) {
+  set_time_limit(120s)
+  plan = steady(drawn)
+  expect suggestions(plan) == suggestions(plan.after([:morning_hours(0), :afternoon_hours(0)]))
 }

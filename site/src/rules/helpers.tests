@@ -3,4 +3,6 @@ import ./plan { Change, Plan }
 import ./town { Route }
 
 // The plan without whatever makes it vary.
-pub fn steady(plan: Plan) -> Plan { Plan { ..plan, only_in: Map() }.after(Route.all.map(route => Change.rush_headway(route, none))) }
+pub fn steady(plan: Plan) -> Plan {
+  Plan { ..plan, only_in: Map() }.after(Route.all.map(route => Change.rush_headway(route, none)))
+}

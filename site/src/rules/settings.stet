@@ -1,5 +1,8 @@
 // The numbers in a plan that are typed, or stepped up and down.
-import ./plan { AfternoonHour, Change, ChangingTime, FirstHour, LastHour, LongestWait, MinutePast, MorningHour, Plan, Rest, RushHours }
+import ./plan {
+  AfternoonHour, Change, ChangingTime, FirstHour, LastHour, LongestWait, MinutePast, MorningHour,
+  Plan, Rest, RushHours,
+}
 import ./town { Route }
 
 pub type Setting =

@@ -3,7 +3,6 @@ import icons { Icon }
 import ../rules/advice
 import ../rules/news
 import ../rules/plan { Plan }
-import ../rules/transfers { hourly_transfers }
 import ../rules/words
 import ../state/desk
 
@@ -23,19 +22,23 @@ pub view Scheduler() {
         <Icon name={icons.lightbulb}/>"Find a better plan"
       </button>
     }
+    if desk.plan.varies() {
+      <p class="hint">"The plan varies, so it counts connections a day."</p>
+    }
   </section>
 }
 
 view Answer(plan: Plan) {
   live found = advice.suggestions(plan)
-  live total = hourly_transfers(desk.roster).size
+  live total = advice.counted_transfers(desk.roster).size
+  live per_day: Str = if plan.varies() { " a day" } else { "" }
 
   if @found.is_empty() {
     <p>"No other links or departure times would save a bus or add a connection."</p>
   }
   for i, suggestion in @found key i {
     score = suggestion.score
-    outcome = "{words.buses(score.buses)}, {score.connections} of {@total} connections"
+    outcome = "{words.buses(score.buses)}, {score.connections} of {@total} connections{@per_day}"
     <div class="suggestion">
       <p><b>{outcome}</b><span class="hint">{news.describe(suggestion.changes)}</span></p>
       <button class="small" aria-label="Use {outcome}" on.click={desk.apply(suggestion.changes)}>

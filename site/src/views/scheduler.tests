@@ -1,4 +1,6 @@
 import test_tabs { css, open_tab }
+import ../rules/plan { Plan }
+import ./helpers { open_plan, peakiest_plan, set_clock }
 
 with test_tabs
 
@@ -29,4 +31,34 @@ test "advice that can't make every connection says how many it makes" {
   tab.click("Find a better plan")
   tab.click("Use 3 buses, 8 of 10 connections")
   expect tab.texts(css(".fleet, .scoreboard dd"))[..2] == ["3 buses", "8 of 10"]
+}
+
+const daily_note = "The plan varies, so it counts connections a day."
+
+test "a plan that doesn't vary is advised by noon, whatever the clock shows" {
+  tab = open_plan(Plan {}.after([:detour(:riverside_clinic, true), :leaves_at(:station, 20)]))
+  set_clock(tab, 7)
+  tab.click("Find a better plan")
+  expect tab.texts(css(".scoreboard dd"))[0].ends_with(" of 10")
+  expect tab.texts(css(".suggestion b")) == ["3 buses, 12 of 12 connections"]
+  expect not tab.is_visible(daily_note)
+}
+
+test "a plan that varies is advised by the day, and the council isn't satisfied by that" {
+  tab = open_plan(Plan {}.after([:detour_period(:station_school, :rush)]))
+  tab.click("Find a better plan")
+  expect tab.count(css(".suggestion")) == 1 and tab.is_visible(daily_note)
+  tab.click("Use 3 buses, 138 of 144 connections a day")
+  expect tab.texts(css(".fleet, .scoreboard dd"))[..3] == ["3 buses", "12 of 12", "138 of 144"]
+  expect tab.is_checked("Route 3 via School: Rush only") and tab.count(css(".stamp")) == 0
+  expect tab.texts(css(".school li:not(.met)"))
+    == ["Not yet: All routes every 30 min, with a bus to the school"]
+}
+
+test "the largest search has a cheapest plan and a best connected one" {
+  set_time_limit(120s)
+  tab = open_plan(peakiest_plan())
+  tab.click("Find a better plan")
+  expect tab.texts(css(".suggestion b"))
+    == ["14 buses, 221 of 288 connections a day", "15 buses, 234 of 288 connections a day"]
 }
