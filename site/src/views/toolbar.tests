@@ -1,8 +1,8 @@
 import json
 import random
 import test_tabs { BrowserTab, css, open_tab, wait }
-import ../rules/plan { LongestWait, Plan }
-import ./helpers { messages, open_plan, uneven_plan }
+import ../rules/plan { Links, LongestWait, Plan }
+import ./helpers { enter, messages, open_plan, peakiest_plan, set_clock, uneven_plan }
 
 with test_tabs
 
@@ -115,6 +115,85 @@ test "a clerk who looks at a link in a new tab, and closes it, can get their own
   expect own.is_checked("Link All") and own.is_enabled("Undo")
   own.click("Undo")
   expect own.stored(:local, "plan") == json.encode(uneven_plan())
+}
+
+test "a link carries the rushes' settings, and not the clock's hour" {
+  plan = peakiest_plan()
+    .after([:morning_start(5), :afternoon_start(18), :detour_period(:station_school, :usual)])
+  tab = open_plan(plan)
+  set_clock(tab, 8)
+  tab.click("Copy link")
+  friend = open_tab("/#" + ((tab.copied() else "").cut('#').1 else ""), browser: "phone")
+  expect friend.stored(:local, "plan") == json.encode(plan)
+  expect friend.value("Hour on the clock") == "12"
+}
+
+test "a link with an impossible rush setting is refused" {
+  shared: Str = each(
+    `{"services":[{"headway":30,"rush_headway":20},{},{}]}`,
+    `{"services":[{"headway":30,"rush_headway":30},{},{}]}`,
+    `{"only_in":[["station_school","rush"]]}`,
+    `{"morning_hours":4}`,
+  )
+  tab = open_plan(uneven_plan())
+  tab.visit("/#" + shared.percent_encode())
+  expect messages(tab) == ["That link has no plan that can be read, so yours is unchanged."]
+  expect tab.stored(:local, "plan") == json.encode(uneven_plan()) and tab.is_disabled("Undo")
+}
+
+// Route 1 goes via the clinic and is linked to route 2, as the page wrote it before the rushes.
+const old_plan = `{"services":[{"headway":30,"rest":4,"leaves_at":0},`
+  + `{"headway":30,"rest":4,"leaves_at":2},{"headway":30,"rest":4,"leaves_at":0}],`
+  + `"detours":["riverside_clinic"],"links":"one_and_two",`
+  + `"changing_time":3,"longest_wait":10,"first_hour":7,"last_hour":19}`
+
+// All that's on the sheets that are showing, as each one is chosen in turn.
+fn every_sheet(tab: BrowserTab) -> List<Text> {
+  var texts = List<Text>()
+  for name in ["1 Riverside", "2 Hillside", "3 Station", "Bus A", "Bus B", "Bus C"] {
+    tab.click(css("[role=tab]", text: name))
+    texts.append(
+      tab.texts(
+        css(if name.starts_with("Bus") { ".bus-days .chosen" } else { ".timetables .chosen" })
+      )
+    )
+  }
+
+  texts
+}
+
+test "a link from before the rushes opens as a plan that doesn't vary" {
+  set_time_limit(120s)
+  tab = open_tab("/#" + old_plan.percent_encode())
+  expect tab.is_checked("Route 1 via Clinic: All day")
+  for number in 1..=3 { expect tab.is_checked("Route {number} the same in the rush") }
+  expect tab.texts(css(".fleet, .scoreboard dd")) == ["3 buses", "10 of 12", "1 of 3", "72"]
+  expect tab.texts(css(".bus-days .chosen tbody tr > *"))[0] == "1 Riverside via Clinic"
+
+  history = tab.stored(:local, "history")
+  set_clock(tab, 18)
+  expect tab.texts(css(".scoreboard dd"))[0] == "5 of 12"
+    and tab.stored(:local, "history") == history
+
+  sheets = every_sheet(tab)
+  enter(tab, "Morning rush start", "8")
+  expect tab.value("Morning rush start") == "8" and every_sheet(tab) == sheets
+}
+
+test "a plan and a history that were saved before the rushes open with the first rush settings" {
+  tab = test_tabs.open_blank_tab()
+  (past, future) =
+    (old_plan.replace("one_and_two", "separate"), old_plan.replace("one_and_two", "all_three"))
+  tab.store(:local, "plan", old_plan)
+  tab.store(:local, "history", "\{\"past\":[{past}],\"future\":[{future}]\}")
+  tab.visit("/")
+  expect tab.is_checked("Link 1 + 2")
+  steps: List<(Text, Links)> = [("Undo", :separate), ("Redo", :one_and_two), ("Redo", :all_three)]
+  for (button, links) in steps {
+    tab.click(button)
+    expect tab.stored(:local, "plan")
+      == json.encode(Plan { links }.after([:detour(:riverside_clinic, true)]))
+  }
 }
 
 type Move = switch_clinic | start_over | open_link | undo | redo
