@@ -26,7 +26,10 @@ pub live can_undo = @steps.value.can_undo()
 pub live can_redo = @steps.value.can_redo()
 
 // How many buses a change would add. It's negative if the change would save some.
-pub fn price_of(change: Change) -> Int { Roster(@plan.after([change])).fleet() - @roster.fleet() }
+pub fn price_of(change: Change) -> Int {
+  changed = @plan.after([change])
+  if changed == @plan { 0 } else { Roster(changed).fleet() - @roster.fleet() }
+}
 
 pub fn apply(changes: [Change]) { adopt(newest().after(changes)) }
 
