@@ -1,6 +1,7 @@
 #!/usr/bin/env python3
-"""Checks two things in the built site that a page test can't see: that the Print button asks the
-browser to print, and what's on each sheet of paper, which it reads back from a PDF."""
+"""Checks three things in the built site that a page test can't see: that the Print button asks the
+browser to print, what's on each sheet of paper, which it reads back from a PDF, and how long the
+scheduler takes."""
 import base64, collections, contextlib, functools, http.server, itertools, json, os, shutil, signal
 import subprocess, sys, tempfile, threading, time, urllib.parse
 
@@ -12,6 +13,11 @@ ROUTES = ["Route 1, Riverside", "Route 2, Hillside", "Route 3, Station"]
 LONG_DAY = {"first_hour": 5, "last_hour": 23}
 DETOURS = ["riverside_clinic", "riverside_supermarket", "hillside_clinic", "hillside_school",
            "station_school", "station_supermarket"]
+
+# No plan has wider tables, or gives the scheduler more to try.
+PEAKIEST = {"services": [{"headway": 60, "rush_headway": 10, "rest": 15, "leaves_at": it} for it in (0, 2, 0)],
+            "detours": DETOURS, "only_in": [[it, "rush"] for it in DETOURS],
+            "morning_hours": 3, "afternoon_hours": 3, **LONG_DAY}
 
 # The tables as the page has them, which the page tests compare with the rules.
 Table = collections.namedtuple("Table", "title note headings rows")
@@ -151,6 +157,10 @@ def check_plans(print_plan):
     tables, _ = print_plan({"services": [{"headway": 10, "rest": 15}] * 3, "detours": DETOURS, **LONG_DAY})
     expect([len(it.rows) for it in tables[:3]], [108] * 3, "The busiest plan's rows")
 
+    tables, _ = print_plan(PEAKIEST)
+    expect([(len(it.rows), len(it.headings)) for it in tables[:3]], [(48, 12)] * 3, "The peakiest plan's timetables")
+    expect([len(tables), tables[0].rows[0].count("no stop")], [3 + 15, 2], "Its tables, and its first trip's skips")
+
     # As the day gets longer, some tables just fill a sheet, and some just run over.
     services = [{"headway": 30}, {"headway": 20, "rest": 0}, {"headway": 15, "rest": 0}]
     for last_hour in range(16, 24):
@@ -174,12 +184,18 @@ def main():
                     sys.exit(f"`{condition}` never became true.")
                 time.sleep(0.1)
 
-        def print_plan(plan):
-            """Checks a plan's printout on each paper. Returns its tables, and their sheets on each."""
+        def press(label):
+            evaluate(f"[...document.querySelectorAll('button')].find(it => it.innerText == '{label}').click()")
+
+        def open_plan(plan):
             evaluate(f"location.hash = '{urllib.parse.quote(json.dumps(plan))}'")
 
             # The page takes the plan out of the address once it has opened it.
             wait_for("location.hash == ''")
+
+        def print_plan(plan):
+            """Checks a plan's printout on each paper. Returns its tables, and their sheets on each."""
+            open_plan(plan)
             tables = [Table(*it) for it in evaluate(READ_TABLES)]
             printouts = []
             for paper, (width, height) in PAPERS.items():
@@ -192,8 +208,17 @@ def main():
         check_plans(print_plan)
 
         evaluate("var timesPrinted = 0; window.print = () => { timesPrinted++ }")
-        evaluate("[...document.querySelectorAll('button')].find(it => it.innerText == 'Print').click()")
+        press("Print")
         wait_for("timesPrinted == 1")
+
+        # If nothing can connect, every timing ties, and none can be passed over.
+        for plan in [PEAKIEST, {**PEAKIEST, "changing_time": 10, "longest_wait": 1}]:
+            open_plan(plan)
+            asked = time.monotonic()
+            press("Find a better plan")
+            wait_for("document.querySelector('.suggestion') != null")
+            seconds = time.monotonic() - asked
+            expect(seconds < 3, True, f"The scheduler's {seconds:.1f} seconds are under 3")
 
 
 main()

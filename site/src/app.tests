@@ -1,5 +1,5 @@
 import test_tabs { BrowserTab, css, open_tab, wait }
-import ./views/helpers { enter, messages }
+import ./views/helpers { enter, messages, open_plan, peakiest_plan }
 
 with test_tabs
 
@@ -17,9 +17,27 @@ test "the page fits a phone, a tablet and a laptop" {
   expect not tab.overflows_horizontally(css(".timetables .chosen .times"))
 }
 
+test "the cards and the totals still fit with every rush setting in use" {
+  set_time_limit(120s)
+  tab = open_plan(peakiest_plan())
+  for width in [360, 800, 1280] {
+    tab.resize(width, 800)
+    for part in ["html", ".scoreboard", ".route-card.route-1", ".rush-card", ".clock-face"] {
+      expect not tab.overflows_horizontally(css(part))
+    }
+  }
+
+  expect not tab.overflows_horizontally(css(".timetables .chosen .times"))
+}
+
 test "nothing that's clicked or typed makes the page panic" {
   set_time_limit(120s)
   open_tab("/").run_random_steps(60)
+}
+
+test "nor does it in a plan that varies" {
+  set_time_limit(120s)
+  open_plan(peakiest_plan().after([:first_hour(8), :last_hour(16)])).run_random_steps(40)
 }
 
 // Ways in which the clerk can bring about the same message more than once.

@@ -2,7 +2,7 @@ import test_tabs { BoundingBox, BrowserTab, css, open_tab }
 import ../rules/plan { Plan, Service }
 import ../rules/roster { Roster }
 import ../rules/town { Detour }
-import ./helpers { enter, open_plan }
+import ./helpers { enter, open_plan, peakiest_plan }
 
 with test_tabs
 
@@ -133,7 +133,7 @@ fn encloses(outer: BoundingBox, inner: BoundingBox) -> Bool {
 
 test "no table is cut off on paper, though it scrolls on the screen" {
   set_time_limit(120s)
-  tab = open_plan(busiest_plan())
+  tab = open_plan(each(busiest_plan(), peakiest_plan()))
 
   // This is the width of A4 inside margins of 12 mm.
   tab.resize(700, 1000)
