@@ -110,18 +110,23 @@ fn extra_minutes(before: Plan, after: Plan) -> Int {
 
   changes = changes_between(before, after)
   if not changes.all(it => it is :detour(_, _) | :detour_period(_, _) | :rest(_, _)) { return 0 }
+  usual = minutes_gained(before, after, :usual) else return 0
+  if not after.has_period(:rush) { return usual }
+  rush = minutes_gained(before, after, :rush) else return 0
+  max(usual, rush)
+}
 
-  var most = 0
-  for period in Period.all {
-    if not after.has_period(period) { continue }
-    gained = Route.all.map(
-      route => after.cycle_minutes(route, period) - before.cycle_minutes(route, period)
-    )
-    if gained.any(minutes => minutes < 0) { return 0 }
-    most = max(most, gained.sum())
+// What the three routes gain together, or none if one of them got shorter.
+fn minutes_gained(before: Plan, after: Plan, period: Period) -> Int? {
+  claim every route: Route {
+    if result is some(total) {
+      after.cycle_minutes(route, period) - before.cycle_minutes(route, period) <= total
+    }
   }
 
-  most
+  gained =
+    Route.all.map(route => after.cycle_minutes(route, period) - before.cycle_minutes(route, period))
+  if gained.any(minutes => minutes < 0) { none } else { gained.sum() }
 }
 
 // Why the plan can't do with fewer buses, in a sentence for each pool of them.

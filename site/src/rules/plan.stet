@@ -36,6 +36,10 @@ fn fits(rush_headway: Headway?, headway: Headway) -> Bool {
 
 // The rush frequencies that the route may have, from the fewest buses to the most.
 pub fn Service.rush_headways(self) -> List<Headway> {
+  claim every minutes: Headway {
+    result.has(minutes) == (minutes < @headway and @headway % minutes == 0)
+  }
+
   headways.reversed().filter(minutes => fits(minutes, @headway))
 }
 
@@ -132,6 +136,12 @@ pub fn Plan.has_period(self, period: Period) -> Bool {
 
 // Whether a trip that leaves the square at this minute is in a rush.
 pub fn Plan.period_at(self, minute: Int) -> Period {
+  claim if minute >= 0 {
+    (result == :rush)
+      == (0 <= minute / 60 - @morning_start < @morning_hours
+        or 0 <= minute / 60 - @afternoon_start < @afternoon_hours)
+  }
+
   is_in_rush = @morning_start * 60 <= minute < (@morning_start + @morning_hours) * 60
     or @afternoon_start * 60 <= minute < (@afternoon_start + @afternoon_hours) * 60
   if is_in_rush { :rush } else { :usual }
@@ -225,6 +235,19 @@ pub spec fn only_links_and_times(changes: [Change]) -> Bool {
 pub spec fn is_same_service(a: Plan, b: Plan) -> Bool {
   identical(b, Plan { ..a, links: b.links, services: b.services }) and every i in 0..3 {
     b.services[i] == Service { ..a.services[i], leaves_at: b.services[i].leaves_at }
+  }
+}
+
+// A new frequency keeps the rush one just if that's still shorter and divides it.
+pub proof fn a_rush_frequency_stays_while_it_fits(plan: Plan, route: Route, headway: Headway) {
+  claim if plan.after([:headway(route, headway)]) returns changed {
+    rush = plan.service(route).rush_headway
+    still_fits = rush is some(minutes) and minutes < headway and headway % minutes == 0
+    changed.service(route) == Service {
+      ..plan.service(route),
+      headway,
+      rush_headway: if still_fits { rush } else { none },
+    }
   }
 }
 

@@ -146,7 +146,13 @@ pub fn Roster.detours(self) -> List<Detour> {
   Detour.all.filter(detour => @trips.any(trip => trip.takes(@plan, detour)))
 }
 
-pub fn Roster.serves(self, place: Place) -> Bool { @detours().any(detour => detour.place == place) }
+pub fn Roster.serves(self, place: Place) -> Bool {
+  claim result == any detour: Detour {
+    detour.place == place and any trip in @trips { trip.takes(@plan, detour) }
+  }
+
+  @detours().any(detour => detour.place == place)
+}
 
 // How many buses run this route and those that are linked to it.
 pub fn Roster.pool_size(self, route: Route) -> Size {

@@ -21,13 +21,15 @@ spec fn onward_routes(route: Route) -> (Route, Route) {
 // A timetable has a column for each of these, between its two for the square.
 fn halts_of(roster: Roster, route: Route) -> List<Halt> {
   claim not result.has(:square)
+  claim every i in 1..result.size { result[i - 1].order() < result[i].order() }
   claim every stop: Stop { result.has(:stop(stop)) == (stop.route == route) }
   claim every detour: Detour {
     result.has(:detour(detour))
       == any trip in roster.trips { trip.route == route and trip.takes(roster.plan, detour) }
   }
 
-  calls_of(route, roster.detours()).map(call => call.halt).filter(halt => halt != :square)
+  calls = calls_of(route, roster.detours())
+  calls[1..calls.size - 1].map(call => call.halt)
 }
 
 spec fn are_timetable_headings(route: Route, halts: [Halt], headings: [Text]) -> Bool {

@@ -161,5 +161,9 @@ pub proof fn the_typical_hour_is_full(roster: Roster, route: Route) {
   driving = roster.plan.driving_minutes(route, :usual)
   leaves = if minute + driving < 60 { 12 * 60 + minute } else { 11 * 60 + minute }
   prove roster.trips.has(Trip { route, leaves, arrives: leaves + driving })
-  prove roster.trips.has(Trip { route, leaves: leaves + 120, arrives: leaves + 120 + driving })
+  prove roster.trips.has(Trip {
+    route,
+    leaves: 13 * 60 + minute,
+    arrives: 13 * 60 + minute + driving,
+  })
 }

@@ -77,6 +77,33 @@ pub fn trips_of(plan: Plan) -> List<Trip> {
   trips
 }
 
+// Nobody who counts on a usual departure loses it to a rush, and outside the rushes there are no
+// others.
+pub proof fn a_rush_only_adds_departures(plan: Plan, route: Route, minute: Int) {
+  require plan.day_start() <= minute < plan.day_end()
+
+  spec service = plan.service(route)
+  spec is_usual = minute % service.headway == service.leaves_at % service.headway
+  spec arrives = minute + plan.driving_minutes(route, plan.period_at(minute))
+  claim if is_usual { is_called_for(plan, Trip { route, leaves: minute, arrives }) }
+  claim if not is_usual and plan.period_at(minute) == :usual {
+    not is_called_for(plan, Trip { route, leaves: minute, arrives })
+  }
+}
+
+// A plan that doesn't vary has the trips that it had before the town had rushes, whenever those
+// are.
+pub proof fn a_steady_plan_ignores_the_rushes(plan: Plan, trip: Trip) {
+  require not plan.varies()
+
+  spec service = plan.service(trip.route)
+  spec extra = trip.route.detours().sum(it => if plan.detours.has(it) { it.minutes } else { 0 })
+  claim is_called_for(plan, trip)
+    == (plan.first_hour * 60 <= trip.leaves < plan.last_hour * 60
+      and trip.leaves % service.headway == service.leaves_at % service.headway
+      and trip.arrives == trip.leaves + direct_minutes(trip.route) + extra)
+}
+
 pub type Halt = square | stop(Stop) | detour(Detour)
 
 pub fn Halt.title(self) -> Str {
@@ -84,6 +111,15 @@ pub fn Halt.title(self) -> Str {
     :square => "Square"
     :stop(stop) => stop.title
     :detour(detour) => detour.place.title
+  }
+}
+
+// Of two halts on one route, the one that's driven to first has the lower number.
+pub spec fn Halt.order(self) -> Int {
+  match self {
+    :square => 0
+    :stop(stop) => 2 * stop.minute
+    :detour(detour) => 2 * detour.after.minute + 1
   }
 }
 
@@ -118,6 +154,7 @@ pub fn calls_of(route: Route, detours: [Detour]) -> List<Call> {
 
   claim every i in 1..result.size { result[i - 1].minute < result[i].minute }
   claim every call in result { 0 <= call.minute < 60 }
+  claim every i in 1..result.size - 1 { result[i - 1].halt.order() < result[i].halt.order() }
 
   claim every stop: Stop {
     result.any(call => call.halt == :stop(stop)) == (stop.route == route)
@@ -151,6 +188,20 @@ pub fn Trip.calls(self, plan: Plan) -> List<Call> {
   // They end with the arrival that the trip's rest and connections are counted from.
   claim if is_called_for(plan, self) {
     result.last() == Call { halt: :square, minute: @arrives - @leaves }
+  }
+
+  // Its road is settled by the minute that it leaves, and by nothing later.
+  claim every detour: Detour {
+    result.any(call => call.halt == :detour(detour))
+      == (detour.route == @route and plan.takes(detour, plan.period_at(@leaves)))
+  }
+
+  claim every stop: Stop {
+    result.any(call => call.halt == :stop(stop)) == (stop.route == @route)
+  }
+
+  claim every call in result {
+    if call.halt is :stop(stop) { call.minute == stop.minute + delay_at(@detours(plan), stop) }
   }
 
   calls_of(@route, @detours(plan))
