@@ -27,7 +27,9 @@ test "the cards and the totals still fit with every rush setting in use" {
     }
   }
 
-  expect not tab.overflows_horizontally(css(".timetables .chosen .times"))
+  for sheet in [".timetables", ".bus-days"] {
+    expect not tab.overflows_horizontally(css("{sheet} .chosen .times"))
+  }
 }
 
 test "nothing that's clicked or typed makes the page panic" {

@@ -18,6 +18,7 @@ header :global([role="tablist"]) { flex-wrap: wrap; gap: 0 12px; }
 @media screen {
   .sheet:not(.chosen) { display: none; }
   .times { max-height: 430px; }
+  .bus-days .times :global(tbody tr > :first-child) { min-width: 9em; white-space: normal; }
 }
 
 @media print {
