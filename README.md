@@ -15,6 +15,7 @@ The tests need Chromium, and test/printout.py needs Python 3.10 or later.
 Send route 1 via the clinic, and a fourth bus appears. Link routes 1 + 2, and it goes again. Move route 3 a minute later, and every connection is back.
 
 - **Set** detours, frequencies, rests, departures and links on the cards. A tag on a control gives its price in buses before you press it. You can also click a detour on the map, or drag a departure round the clock, which Escape calls off.
+- **Plan for the rush** with a route's rush frequency, or a detour for part of the day. Set the clock to an hour to see what happens in it.
 - **Run the day** to watch the buses go round.
 - **The council** has five puzzles, and **the scheduler** looks for better links and times if you're stuck.
 - **Print** gives a timetable for every route and a day for every bus, on sheets that can be handed out or pinned up by themselves.
@@ -47,20 +48,23 @@ And these, about the rushes:
 
 These are **proved** for every plan:
 
-- A route's driving time is its direct time, plus the minutes of its own detours that are switched on. A bus calls at just that route's stops and detours, and a stop is delayed by just the detours before it.
-- The day has just the trips that the frequencies and hours call for, each once.
+- A trip's driving time is its route's direct time, plus the minutes of its own detours that run when the trip leaves the square. The bus calls at just that route's stops and those detours, and a stop is delayed by just the detours before it.
+- The day has just the trips that the frequencies, rushes and hours call for, each once. Every usual departure is among them, and outside the rushes there are no others.
+- A plan that doesn't vary has the trips that it would have with no rushes, and its buses and connections follow from those by the rules below.
+- The rush frequencies on offer are just the shorter ones that divide the usual one. A new usual frequency keeps the rush one just if it still fits.
+- A place is served just when some trip takes a detour to it.
 - Every trip is in exactly one bus's day.
 - No bus leaves before it has arrived and taken its whole rest, or goes on to a route that isn't linked.
 - Each departure goes to the linked bus that has been ready for longest. Another bus is called out only if none is ready.
 - No smaller fleet could make the same trips, with those rests and links.
 - A connection is to a bus that really runs, and gives the rider the full changing time, in whole minutes. If there's such a bus within the longest wait, the first is the one that's given, and otherwise none is.
 - Without a connection, a change is too tight if the other route's next bus leaves inside the changing time, and too long if it leaves later. The last bus has gone only if there's no next one.
-- The typical hour has each of its arrivals' changes to each other route, once, and no others. Every route arrives in it.
-- A pair of routes is ticked just when all its changes connect, and missed just when none does. A range of waits runs from the shortest to the longest, and "1 min short" is what the tightest change lacks. It says "can't work" instead if the changing time is over the longest wait.
-- A timetable has a row for each of its route's trips, in order, with its bus and its time under each stop. Its last two columns have the first connection to each other route, and a dash only where there's none.
-- A bus's day has a row for each of its trips, in order, with the route and the times at which it leaves, is back and has rested.
+- Any hour has each of its arrivals' changes to each other route, once, and no others. Every route arrives in noon's. The day has those two changes for every trip.
+- A pair of routes is ticked just when all its changes connect, and missed just when none does. A range of waits runs from the shortest to the longest, and "1 min short" is what the tightest change lacks. It says "can't work" instead if the changing time is over the longest wait, and otherwise "no bus" if the hour has no arrival or nothing left to catch.
+- A timetable has a column for each stop and for just the places that its trips call at, in the order driven. It has a row for each of its route's trips, in order, with its bus and its time under each, and "no stop" just where it doesn't call. Its last two columns have the first connection to each other route, and a dash only where there's none.
+- A bus's day has a row for each of its trips, in order, with the route, its detours in the order driven, and the times at which it leaves, is back and has rested.
 - The scheduler's advice has the figures of the plan that it leads to, saves a bus or adds a connection, and changes only links and departure times. How it counts those figures is only tested.
-- A headline such as "3 extra minutes cost a whole bus" never counts fewer minutes than one route has gained. Its wording and its buses are only tested.
+- A headline such as "3 extra minutes cost a whole bus" never counts fewer minutes than one route has gained, in a rush or outside it. Its wording and its buses are only tested.
 - A number that the clerk types is accepted just within its stated limits, and moves none of the other typed numbers.
 - A departure that's stepped or turned by some minutes moves by just that many, and one that ends where it began leaves the plan alone. Measuring the pointer's turn is only tested.
 - Undo's history keeps the last 1,000 plans that it's given, and gives them back in order. That every change reaches it, and that it's saved, are only tested.
@@ -71,18 +75,20 @@ The other **proofs stop** at the values and text that the functions in rules/ re
 
 These are **only tested**:
 
-- That the sheets reach the paper. Tests read back every cell of the busiest plan under the print styles, which is 108 trips on each route and 15 buses, and check that no table is cut off. A script presses Print in the built site, and reads back each sheet of twelve plans' PDFs, on A4 and on Letter. It's the browser that repeats a title and note on later sheets, so another browser may differ.
+- That the sheets reach the paper. Tests read back every cell of the busiest plan under the print styles, which is 108 trips on each route and 15 buses, and check that no table is cut off. A script presses Print in the built site, and reads back each sheet of thirteen plans' PDFs, on A4 and on Letter. It's the browser that repeats a title and note on later sheets, so another browser may differ.
 - That a timetable's note gives the minutes by which its connections were chosen. It's read back for every changing time and longest wait, and on generated plans the connections are worked out again from the note alone.
+- That a timetable's note gives the rush frequency and the rushes.
 - The town's minutes and names, that a place is halfway along its detour, the buses' letters, and the sheets' titles, notes and idle times. Tests also read the sheets of generated plans back as text, and check the trips, rests and connections again from that alone.
-- All that the page draws, and the rest of what it says: the map, the clock and its mark for a late rest, the chart, the totals, the price tags, and the sentences about a change and about why each bus is needed.
+- All that the page draws, and the rest of what it says: the map, the clock, its hour and its mark for a late rest, the chart, the totals, the price tags, and the sentences about a change and about why each bus is needed.
 - That each control on the cards sets and shows its own part of the plan.
-- That the scheduler finds the best plan. On generated plans, its quick count is compared with the roster, and its advice with a search of every link and timing.
-- That making up the minutes that a pair of routes is short gives it a connection.
-- Saving, sharing, and undoing across reloads and tabs.
+- That the scheduler finds the best plan. On generated plans, its quick counts of an hour and of a day are compared with the roster, and its advice with a search of every link and timing. For a plan that varies, that search has two routes at 20 minutes or less, and slower ones are tried against random rivals.
+- That the scheduler answers within 3 seconds. The script times its two largest searches in the built site, which take about a fifth of a second.
+- That making up the minutes that a pair of routes is short at noon gives it a connection.
+- Saving, sharing, and undoing across reloads and tabs, and that plans, histories and links from before the rushes still open.
 - Dragging, from all sides of a mark, and that a drag saves nothing until it's let go.
 - The council's conditions, and that each of its requests can be met.
 
-These are **checked as the page runs**: that the settings in a saved plan or a link are in range, and any index or sum that the compiler couldn't prove safe.
+These are **checked as the page runs**: that the settings in a saved plan or a link are in range and fit together, and any index or sum that the compiler couldn't prove safe.
 
 How a printout looks, beyond being complete, was checked by eye.
 
@@ -97,10 +103,18 @@ How a printout looks, beyond being complete, was checked by eye.
 - Repeating a message doesn't make it stay longer. Once it has gone, it can come back.
 - The council stamps any plan that the clerk keeps, even one from a link, and neither Undo nor Start over takes a stamp back.
 - No bus leaves at or after the day's end, but those that are out finish their trips.
-- The clock and the totals show a typical hour. The day's last arrivals may have nothing to meet, which the timetables show.
+- The day's last arrivals may have nothing to meet. They still count among the hour's and the day's changes.
+- The clock's hours run from the day's first to the one before its end, so 7 to 18 at first. A change belongs to the hour in which the rider arrives. If the day shrinks past the chosen hour, the clock shows the nearest. Each tab has its own hour, and a reload puts it back to 12.
+- The clock's hand and the time in its middle follow Run the day, whichever hour the clock is set to.
+- A rest is marked late if its route leaves during it, unless a link saves a bus in that hour.
+- A pair's waits and its minutes short leave out any rider whose last bus has gone.
+- A plan varies by its settings, even if both rushes are empty.
+- A card's sums are for a service that has settled. As a rush starts or ends, long and short trips overlap, and a route may need a bus more than either sum shows. The count at the top of the card has it.
+- If a rush and the rest of the day gain different minutes, a headline gives the greater number.
+- Of equally good plans, the scheduler offers one with the fewest changes, and then the fewest minutes moved.
 
 ## The code
 
-In site/src, rules/ has the plain functions and their claims. Start with plan.stet, trips.stet, roster.stet and transfers.stet. drawing/ has the geometry, state/ has the shared vars, and views/ has the panels, each with its styles and page tests. test/ has the script that prints the built site, and its reader for PDFs.
+In site/src, rules/ has the plain functions and their claims. Start with plan.stet, trips.stet, roster.stet and transfers.stet. The scheduler is advice.stet, which searches with pattern.stet, or with timings.stet if the plan varies. drawing/ has the geometry, state/ has the shared vars, and views/ has the panels, each with its styles and page tests. test/ has the script that prints the built site, and its reader for PDFs.
 
 The page uses Stet's look, data_table, tabs, toasts, tooltips and icons. It leaves out dialog, since Start over can be undone and needs no question, and shortcuts, since the only key of its own is Escape. It leaves out undo too, whose history can't be saved. The map is always shown whole, so it isn't zoomable.
