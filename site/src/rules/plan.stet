@@ -149,6 +149,9 @@ pub fn Plan.period_at(self, minute: Int) -> Period {
 
 // Whether the rushes have any say in the plan's trips.
 pub fn Plan.varies(self) -> Bool {
+  claim (not result)
+    == (@only_in.size == 0 and every service in @services { service.rush_headway is none })
+
   @services.any(service => service.rush_headway is not none) or not @only_in.is_empty()
 }
 

@@ -89,6 +89,16 @@ pub proof fn a_rush_only_adds_departures(plan: Plan, route: Route, minute: Int) 
   claim if not is_usual and plan.period_at(minute) == :usual {
     not is_called_for(plan, Trip { route, leaves: minute, arrives })
   }
+
+  // In a rush it leaves as often as its rush frequency says, in step with its usual departures.
+  claim if plan.period_at(minute) == :rush {
+    is_called_for(plan, Trip { route, leaves: minute, arrives })
+      == if service.rush_headway is some(headway) {
+        (minute - service.first_minute()) % headway == 0
+      } else {
+        is_usual
+      }
+  }
 }
 
 // A plan that doesn't vary has the trips that it had before the town had rushes, whenever those
@@ -143,14 +153,20 @@ spec fn delay_at(detours: [Detour], stop: Stop) -> Int {
   }
 }
 
+spec fn delay_in_all(detours: [Detour], route: Route) -> Int {
+  match route {
+    :riverside => added(detours, :riverside_clinic) + added(detours, :riverside_supermarket)
+    :hillside => added(detours, :hillside_clinic) + added(detours, :hillside_school)
+    :station => added(detours, :station_school) + added(detours, :station_supermarket)
+  }
+}
+
 // The calls of a bus that goes round the route by way of these detours.
 pub fn calls_of(route: Route, detours: [Detour]) -> List<Call> {
   // The times run forward, from the square to the square.
   claim result.first() == Call { halt: :square, minute: 0 }
-  claim result.last() == Call {
-    halt: :square,
-    minute: direct_minutes(route) + route.detours().sum(it => added(detours, it)),
-  }
+  claim result.last()
+    == Call { halt: :square, minute: direct_minutes(route) + delay_in_all(detours, route) }
 
   claim every i in 1..result.size { result[i - 1].minute < result[i].minute }
   claim every call in result { 0 <= call.minute < 60 }
