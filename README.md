@@ -111,7 +111,7 @@ How a printout looks, beyond being complete, was checked by eye.
 - A plan varies by its settings, even if both rushes are empty.
 - A card's sums are for a service that has settled. As a rush starts or ends, long and short trips overlap, and a route may need a bus more than either sum shows. The count at the top of the card has it.
 - If a rush and the rest of the day gain different minutes, a headline gives the greater number.
-- Of equally good plans, the scheduler offers one with the fewest changes, and then the fewest minutes moved.
+- If the plan varies and several others are equally good, the scheduler offers one with the fewest changes, and then the fewest minutes moved.
 
 ## The code
 
