@@ -39,7 +39,10 @@ And these, about the rushes:
 - A route's rush frequency is Same, or a shorter one on offer that divides its usual one. **A rush only adds departures,** in step with the usual ones. If the usual frequency changes and the rush one no longer fits, it goes back to Same, in the same step of Undo.
 - A detour that's on runs All day, Rush only or Outside the rush, and switching it on gives All day. **A trip takes just the detours that run when it leaves the square,** and its stop times, rest and connections follow from that road. A place is served if any trip calls there.
 - A plan *varies* if it has a rush frequency or a part-day detour. Then the totals add connections a day, out of two for every trip, and the chart marks the rushes. **The rushes make no difference to a plan that doesn't vary.** One fleet runs the whole day.
+- In a plan that varies, each departure goes to the earliest letter that's ready at the square and may run that route, in a rush and outside it. **A bus never gets a trip that an earlier letter could have made,** so the rush's extra buses can go home. Another bus is called out only if there's none, and departures in the same minute are filled in route order. Which bus goes makes no difference to the trips, the fleet, the connections, the price tags or the advice.
+- In a plan that varies, a bus that would be idle for 60 minutes or more is told when its next trip leaves, as in "Off until 15:15", on the screen and on paper. A shorter gap gives its minutes, and the last row says "Done". The map still shows the bus parked at the square.
 - The clock can be set to any of the day's hours, and is at 12 at first. It, its six pairs and the hourly connections show what really happens in that hour. The hour isn't part of the plan.
+- The clock's hand follows Run the day, whichever hour the clock is set to, and its middle shows just the minute, as ":12". The full time is beside the slider.
 - A route's card gives its driving and rest for the rush too, where their sum or the frequency differs.
 - A timetable has a column for each place that any of its trips calls at, and the other trips say "no stop" there. Its note gives any rush frequency, with each rush that isn't empty. A bus's day names each trip's detours in the order driven.
 - The scheduler counts connections a day if the plan varies, and otherwise noon's. It finds the best of all links and departure times, changes nothing else, and answers within 3 seconds.
@@ -95,7 +98,8 @@ How a printout looks, beyond being complete, was checked by eye.
 ## Where the brief is silent
 
 - The town is made up, and its driving times are fixed. Each route is a loop from the square, and a bus rests there for as long as the route that it has just run asks.
-- A link lets buses change routes, and doesn't make them. Each departure goes to the linked bus that has been ready for longest, and a tie to the earlier letter.
+- A link lets buses change routes, and doesn't make them. In a plan that doesn't vary, each departure goes to the linked bus that has been ready for longest, and a tie to the earlier letter.
+- A bus that's still resting isn't ready, though it's standing at the square. It's idle from the end of its rest, so the 60 minutes for "Off until" count from then.
 - A bus may leave in the minute that its rest ends, and exactly the changing time is enough.
 - A wait that's over the longest wait isn't a connection.
 - A bus that leaves before the rider arrives isn't a near miss, so the page gives the wait for the next one.
@@ -105,7 +109,6 @@ How a printout looks, beyond being complete, was checked by eye.
 - No bus leaves at or after the day's end, but those that are out finish their trips.
 - The day's last arrivals may have nothing to meet. They still count among the hour's and the day's changes.
 - The clock's hours run from the day's first to the one before its end, so 7 to 18 at first. A change belongs to the hour in which the rider arrives. If the day shrinks past the chosen hour, the clock shows the nearest. Each tab has its own hour, and a reload puts it back to 12.
-- The clock's hand and the time in its middle follow Run the day, whichever hour the clock is set to.
 - A rest is marked late if its route leaves during it, unless a link saves a bus in that hour.
 - A pair's waits and its minutes short leave out any rider whose last bus has gone.
 - A plan varies by its settings, even if both rushes are empty.
