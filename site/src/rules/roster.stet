@@ -55,6 +55,24 @@ spec fn goes_to_readiest(plan: Plan, trips: [Trip], bus_of: [Bus], at: Int) -> B
   }
 }
 
+// No letter before the one that makes the trip at `at` could have made it, since each is already in
+// service, and has made some trip that this one can't follow.
+spec fn goes_to_earliest_letter(plan: Plan, trips: [Trip], bus_of: [Bus], at: Int) -> Bool {
+  0 <= at < bus_of.size <= trips.size and every passed_over in 0..bus_of[at] {
+    any done in 0..at {
+      bus_of[done] == passed_over and not can_follow(plan, trips[done], trips[at])
+    }
+  }
+}
+
+spec fn goes_by_the_rule(plan: Plan, trips: [Trip], bus_of: [Bus], at: Int) -> Bool {
+  if plan.varies() {
+    goes_to_earliest_letter(plan, trips, bus_of, at)
+  } else {
+    goes_to_readiest(plan, trips, bus_of, at)
+  }
+}
+
 // `bus_of` has the bus for each of `trips`. `pinch` has the position of one trip for each bus, and
 // since those all clash, it's the evidence that the plan can't be run with fewer.
 pub type Roster {
@@ -68,9 +86,11 @@ pub type Roster {
   claim are_in_order(@trips)
   claim is_workable(@plan, @trips, @bus_of, @pinch.size)
   claim all_clash(@plan, @trips, @pinch)
-  claim every at in 0..@trips.size { goes_to_readiest(@plan, @trips, @bus_of, at) }
+  claim every at in 0..@trips.size { goes_by_the_rule(@plan, @trips, @bus_of, at) }
 
-// Each trip goes to the bus that has been ready for longest. A bus is added only if none is ready.
+// Each trip goes to the bus that has been ready for longest, unless the plan varies. Then it goes
+// to the earliest letter that's ready, so that a rush's extra buses can go home. A bus is added
+// only if none is ready.
 pub fn Roster.new(plan: Plan) -> Roster {
   claim result.plan == plan and result.trips == trips_of(plan)
 
@@ -83,9 +103,15 @@ pub fn Roster.new(plan: Plan) -> Roster {
     invariant every done in 0..at { done <= latest[bus_of[done]] }
     invariant every bus in 0..pinch.size { pinch[bus] < at and bus_of[pinch[bus]] == bus }
     invariant all_clash(plan, trips, pinch)
-    invariant every done in 0..at { goes_to_readiest(plan, trips, bus_of, done) }
+    invariant every done in 0..at { goes_by_the_rule(plan, trips, bus_of, done) }
 
-    if readiest(plan, trips, latest, trip) is some(bus) {
+    chosen = if plan.varies() {
+      earliest_letter(plan, trips, latest, trip)
+    } else {
+      readiest(plan, trips, latest, trip)
+    }
+
+    if chosen is some(bus) {
       bus_of.push(bus)
       latest[bus] = at
     } else {
@@ -104,7 +130,15 @@ pub fn Roster.new(plan: Plan) -> Roster {
   Roster { plan, trips, bus_of, pinch }
 }
 
-// `latest` has the position in `trips` of each bus's latest trip.
+// For these two, `latest` has the position in `trips` of each bus's latest trip.
+fn earliest_letter(plan: Plan, trips: [Trip], latest: [Size], next: Trip) -> Bus? {
+  proved require every at in latest { at < trips.size }
+
+  latest.find_where(at => {
+    trips[at].rested(plan) <= next.leaves and plan.links.joins(trips[at].route, next.route)
+  })
+}
+
 fn readiest(plan: Plan, trips: [Trip], latest: [Size], next: Trip) -> Bus? {
   proved require every at in latest { at < trips.size }
   claim match result {

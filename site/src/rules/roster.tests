@@ -1,6 +1,7 @@
 import ./helpers { steady }
 import ./plan { Change, Period }
 import ./town
+import ./words
 
 fn roster_after(changes: [Change]) -> Roster { Roster(Plan {}.after(changes)) }
 
@@ -59,15 +60,79 @@ test "the bus that has been ready longest goes first, and a tie goes to the earl
   expect roster.bus_of[..6] == [0, 1, 2, 1, 2, 0]
 }
 
+test "a plan that varies goes by letter all day, even if its rushes are empty" {
+  hourly = Route.all.map(route => Change.headway(route, 60)) + [:links(:all_three)]
+  varying = each(Change.rush_headway(:station, 30), Change.detour_period(:station_school, :rush))
+  roster = roster_after(hourly + [varying, :morning_hours(0), :afternoon_hours(0)])
+  expect roster.bus_of == List.filled_by(36, at => Bus(at % 3))
+}
+
+// When a bus leaves on these routes.
+fn departures(roster: Roster, bus: Bus, routes: [Route] = Route.all) -> List<Text> {
+  roster.day_of(bus).filter(it => routes.has(it.route)).map(it => words.time_of_day(it.leaves))
+}
+
+fn trip_counts(roster: Roster) -> List<Int> {
+  List.filled_by(roster.fleet(), bus => Int(roster.day_of(bus).size))
+}
+
+test "the rush's extra bus makes just the rush's extra trips, linked or not" {
+  roster = roster_after([:rush_headway(:riverside, 15)])
+  expect trip_counts(roster) == [24, 24, 24, 8]
+  expect roster.day_of(0)
+    == roster.trips.filter(it => it.route == :riverside and it.leaves % 30 == 0)
+  expect departures(roster, 3).join(" ") == "07:15 07:45 08:15 08:45 15:15 15:45 16:15 16:45"
+  expect roster_after([:rush_headway(:riverside, 15), :links(:all_three)]).bus_of == roster.bus_of
+}
+
+test "one bus has all of a route's trips between the rushes" {
+  roster = roster_after([
+    :rush_headway(:hillside, 10), :detour_period(:hillside_clinic, :rush),
+    :detour_period(:hillside_school, :rush),
+  ])
+  expect trip_counts(roster) == [24, 24, 22, 6, 6, 6]
+  between =
+    roster.trips.filter(it => it.route == :hillside and 9 * 60 + 2 <= it.leaves <= 15 * 60 + 2)
+  expect between.size == 13 and between.all(trip => roster.day_of(2).has(trip))
+}
+
+test "a bus that's only needed for the rush's detours works only in the rush" {
+  roster =
+    roster_after([:detour_period(:hillside_clinic, :rush), :detour_period(:hillside_school, :rush)])
+  expect trip_counts(roster) == [24, 24, 20, 4]
+  expect departures(roster, 3).join(" ") == "07:32 08:32 15:32 16:32"
+}
+
+test "the earliest letter takes a linked route's trip, and a shared minute goes in route order" {
+  roster = roster_after([
+    :headway(:riverside, 60), :rush_headway(:riverside, 30), :headway(:hillside, 60),
+    :leaves_at(:hillside, 30), :links(:one_and_two),
+  ])
+  expect roster.fleet() == 3
+  expect departures(roster, 0, routes: [:riverside])[..6].join(" ")
+    == "07:00 07:30 08:00 08:30 09:00 10:00"
+  expect departures(roster, 0, routes: [:hillside])[0] == "09:30"
+  expect departures(roster, 2).join(" ") == "07:30 08:30 15:30 16:30"
+  expect roster.day_of(2).all(trip => trip.route == :hillside)
+}
+
+test "linked buses still take turns in a plan that doesn't vary" {
+  expect roster_after([:links(:all_three)]).day_of(1)[..3].map(it => (it.route.number, it.leaves))
+    == [(3, 7 * 60), (1, 7 * 60 + 30), (2, 8 * 60 + 2)]
+}
+
 data ModelBus { route: Route, ready_at: Int }
 
-test "the roster agrees with a queue of rested buses at the square" (plan: Plan) {
+// The bus for each trip, and the buses as the day ends. Rested buses queue at the square, either as
+// they come or by their letters.
+fn queue_up(plan: Plan, by_letter: Bool) -> (List<Bus>, List<ModelBus>) {
   var buses = List<ModelBus>(), queue = List<Bus>(), sent = List<Bus>()
   for minute in plan.first_hour * 60..plan.last_hour * 60 {
     for number, bus in buses {
       if bus.ready_at == minute { queue.push(number) }
     }
 
+    if by_letter { queue.sort() }
     is_rush = 0 <= minute / 60 - plan.morning_start < plan.morning_hours
       or 0 <= minute / 60 - plan.afternoon_start < plan.afternoon_hours
     for route in Route.all {
@@ -94,11 +159,26 @@ test "the roster agrees with a queue of rested buses at the square" (plan: Plan)
     }
   }
 
-  roster = Roster(plan)
-  expect roster.bus_of == sent and roster.fleet() == buses.size
-  for route in Route.all {
-    expect roster.pool_size(route) == buses.count(bus => plan.links.joins(bus.route, route))
+  (sent, buses)
+}
+
+test "the roster agrees with a queue of rested buses at the square" (drawn: Plan) {
+  for plan in [drawn, steady(drawn)] {
+    varies = plan.only_in.size > 0 or plan.services.any(it => it.rush_headway is not none)
+    (sent, buses) = queue_up(plan, varies)
+    roster = Roster(plan)
+    expect roster.bus_of == sent and roster.fleet() == buses.size
+    for route in Route.all {
+      expect roster.pool_size(route) == buses.count(bus => plan.links.joins(bus.route, route))
+    }
   }
+}
+
+test "going by letter calls out the same buses for the same trips as taking turns" (plan: Plan) {
+  roster = Roster(plan)
+  (sent, buses) = queue_up(plan, false)
+  expect roster.fleet() == buses.size
+  for bus in 0..buses.size { expect roster.bus_of.find(bus) == sent.find(bus) }
 }
 
 test "a rest is marked late if its route leaves during it, and no link saves a bus" (

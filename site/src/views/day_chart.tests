@@ -23,6 +23,17 @@ test "the extra bus halves the work of the first, and the chart says why it's ne
   expect tab.attribute(css(".bus-3 .pause:nth-child(2)"), "style") == "left: 8.033%; width: 0.554%;"
 }
 
+test "the rush's extra bus drives only in the rush, and the first has the rest" {
+  tab = open_tab("/")
+  tab.click("Route 1 every 15 minutes in the rush")
+  expect tab.texts(css(".workload")) == [
+    "24 trips, 10 h 0 min driving",
+    "24 trips, 9 h 12 min driving",
+    "24 trips, 8 h 24 min driving",
+    "8 trips, 3 h 20 min driving",
+  ]
+}
+
 test "a linked bus goes from route to route" {
   tab = open_tab("/")
   tab.click("Route 1 via Clinic")

@@ -47,6 +47,14 @@ test "a bus is on the road from the minute that it leaves until the minute that 
   }
 }
 
+test "between the rushes, the extra bus stays parked while the first makes every trip" {
+  tab = open_plan(Plan {}.after([:rush_headway(:riverside, 15)]))
+  for minute in [10, 40] {
+    tab.type("Time of day", "{12 * 60 + minute}")
+    expect tab.texts(css(".bus.route-1")) == ["A"] and tab.texts(css(".bus.parked")) == ["D"]
+  }
+}
+
 test "each bus follows its own trip's road, though the rush has ended" {
   tab = open_plan(Plan {}.after([
     :rush_headway(:hillside, 10), :detour_period(:hillside_clinic, :rush),
