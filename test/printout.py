@@ -161,6 +161,14 @@ def check_plans(print_plan):
     expect([(len(it.rows), len(it.headings)) for it in tables[:3]], [(48, 12)] * 3, "The peakiest plan's timetables")
     expect([len(tables), tables[0].rows[0].count("no stop")], [3 + 15, 2], "Its tables, and its first trip's skips")
 
+    # Three buses go home between the rushes, and each is told so beside a trip with two detours.
+    detours = ["hillside_clinic", "hillside_school"]
+    tables, _ = print_plan({"services": [{}, {"leaves_at": 2, "rush_headway": 10}, {}],
+                            "detours": detours, "only_in": [[it, "rush"] for it in detours]})
+    expect([(it.title, row[1], row[4]) for it in tables[3:] for row in it.rows if "Off" in row[4]],
+           [("Bus D", "08:32", "Off until 15:12"), ("Bus E", "08:42", "Off until 15:22"),
+            ("Bus F", "08:52", "Off until 15:32")], "The times off")
+
     # As the day gets longer, some tables just fill a sheet, and some just run over.
     services = [{"headway": 30}, {"headway": 20, "rest": 0}, {"headway": 15, "rest": 0}]
     for last_hour in range(16, 24):

@@ -185,6 +185,18 @@ fn trip_title(plan: Plan, trip: Trip) -> Text {
   if places.is_empty() { title } else { "{title} via {places.join(" and ")}" }
 }
 
+// In a plan that varies, a driver who'd be idle for this long is told when to be back.
+const least_minutes_off = 60
+
+fn idle_time(plan: Plan, rested: Int, next: Trip) -> Text {
+  idle = next.leaves - rested
+  if plan.varies() and idle >= least_minutes_off {
+    "Off until {time_of_day(next.leaves)}"
+  } else {
+    "{idle} min"
+  }
+}
+
 spec fn is_day_row(plan: Plan, trip: Trip, row: [Text]) -> Bool {
   row.size == 5
     and row[0] == trip_title(plan, trip)
@@ -207,7 +219,7 @@ pub fn bus_day(roster: Roster, bus: Bus) -> Sheet {
       time_of_day(trip.leaves),
       time_of_day(trip.arrives),
       time_of_day(rested),
-      if day.get(at + 1) is some(next) { "{next.leaves - rested} min" } else { "Done" },
+      if day.get(at + 1) is some(next) { idle_time(roster.plan, rested, next) } else { "Done" },
     ])
   }
 

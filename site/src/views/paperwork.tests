@@ -73,6 +73,18 @@ test "a bus's day shows its idle time, and gives way when the bus is no longer n
     == "1 Riverside via Clinic 07:00 07:28 07:32 0 min 2 Hillside 07:32 07:53 07:57 3 min"
 }
 
+test "the rush's extra bus is off between the rushes, and done after the last" {
+  tab = open_tab("/")
+  rows = css(".bus-days .chosen tbody tr:nth-child(4n) > *")
+  tab.click("Route 1 every 15 minutes in the rush")
+  tab.click(css("[role=tab]", text: "Bus D"))
+  expect tab.texts(rows).chunks(5).map(row => row.join(" "))
+    == ["1 Riverside 08:45 09:10 09:14 Off until 15:15", "1 Riverside 16:45 17:10 17:14 Done"]
+
+  enter(tab, "Afternoon rush length", "0")
+  expect tab.texts(rows).join(" ") == "1 Riverside 08:45 09:10 09:14 Done"
+}
+
 // No plan has more trips, stops or buses.
 fn busiest_plan() -> Plan {
   Plan {
