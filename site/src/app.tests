@@ -32,6 +32,20 @@ test "the cards and the totals still fit with every rush setting in use" {
   }
 }
 
+test "a bus's time off makes its day no wider on a phone, and fits a laptop" {
+  set_time_limit(120s)
+  tab = open_tab("/")
+  table = css(".bus-days .chosen table")
+  tab.resize(360, 800)
+  usual_width = tab.bounding_box(table).width
+
+  tab.click("Route 1 every 15 minutes in the rush")
+  tab.click(css("[role=tab]", text: "Bus D"))
+  expect tab.is_visible("Off until 15:15") and tab.bounding_box(table).width <= usual_width
+  tab.resize(1280, 800)
+  expect not tab.overflows_horizontally(css(".bus-days .chosen .times"))
+}
+
 test "nothing that's clicked or typed makes the page panic" {
   set_time_limit(120s)
   open_tab("/").run_random_steps(60)

@@ -21,6 +21,11 @@ header :global([role="tablist"]) { flex-wrap: wrap; gap: 0 12px; }
   .bus-days .times :global(tbody tr > :first-child) { min-width: 9em; white-space: normal; }
 }
 
+/* On a phone, the time in "Off until 15:15" would otherwise be scrolled out of sight. */
+@media screen and (max-width: 720px) {
+  .bus-days .times :global(td:last-child) { white-space: normal; }
+}
+
 @media print {
   .panel { display: block; padding: 0; border: 0; background: none; }
   .panel > header { display: none; }
