@@ -131,7 +131,7 @@ view Hand() {
     transform="rotate({(playback.now.floor_mod(60.0) * 6.0).to_fixed(1)})"
   />
   <circle class="hub" r="42"/>
-  <text class="time">{words.time_of_day(playback.minute)}</text>
+  <text class="time">{words.past_the_hour(playback.minute)}</text>
 }
 
 fn arrivals_on(route: Route) -> List<Trip> {

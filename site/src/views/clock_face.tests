@@ -345,3 +345,14 @@ test "one of the rush's extra departures can be dragged, and takes the usual one
   expect tab.texts(css(".route-2 .departure")) == ["06", "21", "36", "51"]
   expect tab.value("Route 2 departure") == "6"
 }
+
+test "the clock's middle has just the minute, and the slider has the full time" {
+  tab = open_tab("/")
+  times = css(".playback b, .dial .time")
+  expect tab.value("Hour on the clock") == "12" and tab.texts(times) == ["07:12", ":12"]
+  tab.type("Time of day", "{8 * 60 + 5}")
+  expect tab.texts(times) == ["08:05", ":05"]
+  expect tab.attribute(css(".hand"), "transform") == "rotate(30.0)"
+  set_clock(tab, 8)
+  expect tab.texts(times) == ["08:05", ":05"]
+}
