@@ -244,6 +244,16 @@ pub proof fn every_trip_has_exactly_one_bus(roster: Roster, trip: Trip) {
   prove owner < roster.fleet() and every bus: Bus { roster.day_of(bus).has(trip) == (bus == owner) }
 }
 
+// If the plan varies, no driver is kept at work for a trip that an earlier letter could have made.
+pub proof fn no_earlier_letter_could_have_gone(roster: Roster, bus: Bus, trip: Trip, earlier: Bus) {
+  require roster.plan.varies() and roster.day_of(bus).has(trip) and earlier < bus
+  claim any other in roster.day_of(earlier) {
+    other.leaves <= trip.leaves
+      and (trip.leaves < ready_from(roster.plan, other)
+        or not roster.plan.links.joins(other.route, trip.route))
+  }
+}
+
 // The town is never told to pay for a bus that it could do without.
 pub proof fn no_smaller_fleet_works(roster: Roster, bus_of: [Bus], fleet: Size) {
   require is_workable(roster.plan, roster.trips, bus_of, fleet)

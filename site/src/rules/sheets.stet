@@ -188,8 +188,22 @@ fn trip_title(plan: Plan, trip: Trip) -> Text {
 // In a plan that varies, a driver who'd be idle for this long is told when to be back.
 const least_minutes_off = 60
 
-fn idle_time(plan: Plan, rested: Int, next: Trip) -> Text {
-  idle = next.leaves - rested
+// A driver is only sent home for an hour or more after the rest, and is due back for the very next
+// trip. A plan that doesn't vary sends nobody home.
+spec fn is_idle_cell(plan: Plan, trip: Trip, next: Trip, cell: Str) -> Bool {
+  idle = next.leaves - trip.arrives - plan.service(trip.route).rest
+  if plan.varies() and idle >= 60 {
+    cell.strip_prefix("Off until ") is some(time) and reads_as(time, next.leaves)
+  } else {
+    cell == "{idle} min"
+  }
+}
+
+fn idle_time(plan: Plan, trip: Trip, next: Trip) -> Text {
+  proved require 0 <= next.leaves < 24 * 60
+  claim is_idle_cell(plan, trip, next, result)
+
+  idle = next.leaves - trip.rested(plan)
   if plan.varies() and idle >= least_minutes_off {
     "Off until {time_of_day(next.leaves)}"
   } else {
@@ -209,17 +223,23 @@ pub fn bus_day(roster: Roster, bus: Bus) -> Sheet {
   // The driver is given each of the bus's trips in turn, and no others.
   claim result.rows.size == roster.day_of(bus).size
   claim every at, trip in roster.day_of(bus) { is_day_row(roster.plan, trip, result.rows[at]) }
+  claim every at, trip in roster.day_of(bus) {
+    if roster.day_of(bus).get(at + 1) is some(next) {
+      is_idle_cell(roster.plan, trip, next, result.rows[at][4])
+    } else {
+      result.rows[at][4] == "Done"
+    }
+  }
 
   day = roster.day_of(bus)
   var rows = List<List<Text>>()
   for at, trip in day {
-    rested = trip.rested(roster.plan)
     rows.push([
       trip_title(roster.plan, trip),
       time_of_day(trip.leaves),
       time_of_day(trip.arrives),
-      time_of_day(rested),
-      if day.get(at + 1) is some(next) { idle_time(roster.plan, rested, next) } else { "Done" },
+      time_of_day(trip.rested(roster.plan)),
+      if day.get(at + 1) is some(next) { idle_time(roster.plan, trip, next) } else { "Done" },
     ])
   }
 
