@@ -15,7 +15,7 @@ The tests need Chromium, and test/printout.py needs Python 3.10 or later.
 Send route 1 via the clinic, and a fourth bus appears. Link routes 1 + 2, and it goes again. Move route 3 a minute later, and every connection is back.
 
 - **Set** detours, frequencies, rests, departures and links on the cards. A tag on a control gives its price in buses before you press it. You can also click a detour on the map, or drag a departure round the clock, which Escape calls off.
-- **Plan for the rush** with a route's rush frequency, or a detour for part of the day. Set the clock to an hour to see what happens in it.
+- **Plan for the rush** with a route's rush frequency, or a detour for part of the day. Set the clock to an hour to see what happens in it. Each bus's day says when its driver can go home.
 - **Run the day** to watch the buses go round.
 - **The council** has five puzzles, and **the scheduler** looks for better links and times if you're stuck.
 - **Print** gives a timetable for every route and a day for every bus, on sheets that can be handed out or pinned up by themselves.
@@ -58,14 +58,14 @@ These are **proved** for every plan:
 - A place is served just when some trip takes a detour to it.
 - Every trip is in exactly one bus's day.
 - No bus leaves before it has arrived and taken its whole rest, or goes on to a route that isn't linked.
-- Each departure goes to the linked bus that has been ready for longest. Another bus is called out only if none is ready.
+- If the plan varies, each departure goes to the earliest letter that could make it: every earlier one is out, resting or on routes that aren't linked to this one. Otherwise it goes to the linked bus that has been ready for longest. Either way, another bus is called out only if none is ready.
 - No smaller fleet could make the same trips, with those rests and links.
 - A connection is to a bus that really runs, and gives the rider the full changing time, in whole minutes. If there's such a bus within the longest wait, the first is the one that's given, and otherwise none is.
 - Without a connection, a change is too tight if the other route's next bus leaves inside the changing time, and too long if it leaves later. The last bus has gone only if there's no next one.
 - Any hour has each of its arrivals' changes to each other route, once, and no others. Every route arrives in noon's. The day has those two changes for every trip.
 - A pair of routes is ticked just when all its changes connect, and missed just when none does. A range of waits runs from the shortest to the longest, and "1 min short" is what the tightest change lacks. It says "can't work" instead if the changing time is over the longest wait, and otherwise "no bus" if the hour has no arrival or nothing left to catch.
 - A timetable has a column for each stop and for just the places that its trips call at, in the order driven. It has a row for each of its route's trips, in order, with its bus and its time under each, and "no stop" just where it doesn't call. Its last two columns have the first connection to each other route, and a dash only where there's none.
-- A bus's day has a row for each of its trips, in order, with the route, its detours in the order driven, and the times at which it leaves, is back and has rested.
+- A bus's day has a row for each of its trips, in order, with the route, its detours in the order driven, and the times at which it leaves, is back and has rested. It says "Off until", with the time of that bus's very next trip, just when the plan varies and the bus would be idle for 60 minutes or more. Its other rows give the idle minutes, and the last says "Done".
 - The scheduler's advice has the figures of the plan that it leads to, saves a bus or adds a connection, and changes only links and departure times. How it counts those figures is only tested.
 - A headline such as "3 extra minutes cost a whole bus" never counts fewer minutes than one route has gained, in a rush or outside it. Its wording and its buses are only tested.
 - A number that the clerk types is accepted just within its stated limits, and moves none of the other typed numbers.
@@ -78,11 +78,12 @@ The other **proofs stop** at the values and text that the functions in rules/ re
 
 These are **only tested**:
 
-- That the sheets reach the paper. Tests read back every cell of the busiest plan under the print styles, which is 108 trips on each route and 15 buses, and check that no table is cut off. A script presses Print in the built site, and reads back each sheet of thirteen plans' PDFs, on A4 and on Letter. It's the browser that repeats a title and note on later sheets, so another browser may differ.
+- That the sheets reach the paper. Tests read back every cell of the busiest plan under the print styles, which is 108 trips on each route and 15 buses, and check that no table is cut off. A script presses Print in the built site, and reads back each sheet of fourteen plans' PDFs, on A4 and on Letter. It's the browser that repeats a title and note on later sheets, so another browser may differ.
 - That a timetable's note gives the minutes by which its connections were chosen. It's read back for every changing time and longest wait, and on generated plans the connections are worked out again from the note alone.
 - That a timetable's note gives the rush frequency and the rushes.
-- The town's minutes and names, that a place is halfway along its detour, the buses' letters, and the sheets' titles, notes and idle times. Tests also read the sheets of generated plans back as text, and check the trips, rests and connections again from that alone.
-- All that the page draws, and the rest of what it says: the map, the clock, its hour and its mark for a late rest, the chart, the totals, the price tags, and the sentences about a change and about why each bus is needed.
+- That going by letter calls each bus out for the same first trip as the longest-ready rule would.
+- The town's minutes and names, that a place is halfway along its detour, the buses' letters, and the sheets' titles and notes. Tests also read the sheets of generated plans back as text, and check the trips, rests and connections again from that alone.
+- All that the page draws, and the rest of what it says: the map, the clock, its hour, its middle and its mark for a late rest, the chart, the totals, the price tags, and the sentences about a change and about why each bus is needed.
 - That each control on the cards sets and shows its own part of the plan.
 - That the scheduler finds the best plan. On generated plans, its quick counts of an hour and of a day are compared with the roster, and its advice with a search of every link and timing. For a plan that varies, that search has two routes at 20 minutes or less, and slower ones are tried against random rivals.
 - That the scheduler answers within 3 seconds. The script times its two largest searches in the built site, which take about a fifth of a second.
