@@ -49,32 +49,45 @@ And these, about the rushes:
 - The council counts the whole fleet, but only usual frequencies, all-day detours and noon's connections.
 - Plans, histories and links from before the rushes open with the first rush settings. A link with an impossible setting is refused as unreadable.
 
-These are **proved** for every plan:
+These are **proved** for every plan. First, the trips:
 
 - A trip's driving time is its route's direct time, plus the minutes of its own detours that run when the trip leaves the square. The bus calls at just that route's stops and those detours, and a stop is delayed by just the detours before it.
 - The day has just the trips that the frequencies, rushes and hours call for, each once. Every usual departure is among them, and outside the rushes there are no others.
-- A plan that doesn't vary has the trips that it would have with no rushes, and its buses and connections follow from those by the rules below.
-- The rush frequencies on offer are just the shorter ones that divide the usual one. A new usual frequency keeps the rush one just if it still fits.
-- A place is served just when some trip takes a detour to it.
+- A plan that doesn't vary has the trips that it would have with no rushes.
+- The rush frequencies on offer are just the shorter ones that divide the usual one. A new usual frequency keeps the rush one if it still fits, and otherwise drops it.
+- A place counts as served if some trip takes a detour to it, and not otherwise.
+
+The buses:
+
 - Every trip is in exactly one bus's day.
 - No bus leaves before it has arrived and taken its whole rest, or goes on to a route that isn't linked.
 - If the plan varies, each departure goes to the earliest letter that could make it: every earlier one is out, resting or on routes that aren't linked to this one. Otherwise it goes to the linked bus that has been ready for longest. Either way, another bus is called out only if none is ready.
 - No smaller fleet could make the same trips, with those rests and links.
+
+The connections:
+
 - A connection is to a bus that really runs, and gives the rider the full changing time, in whole minutes. If there's such a bus within the longest wait, the first is the one that's given, and otherwise none is.
-- Without a connection, a change is too tight if the other route's next bus leaves inside the changing time, and too long if it leaves later. The last bus has gone only if there's no next one.
-- Any hour has each of its arrivals' changes to each other route, once, and no others. Every route arrives in noon's. The day has those two changes for every trip.
-- A pair of routes is ticked just when all its changes connect, and missed just when none does. A range of waits runs from the shortest to the longest, and "1 min short" is what the tightest change lacks. It says "can't work" instead if the changing time is over the longest wait, and otherwise "no bus" if the hour has no arrival or nothing left to catch.
-- A timetable has a column for each stop and for just the places that its trips call at, in the order driven. It has a row for each of its route's trips, in order, with its bus and its time under each, and "no stop" just where it doesn't call. Its last two columns have the first connection to each other route, and a dash only where there's none.
-- A bus's day has a row for each of its trips, in order, with the route, its detours in the order driven, and the times at which it leaves, is back and has rested. It says "Off until", with the time of that bus's very next trip, just when the plan varies and the bus would be idle for 60 minutes or more. Its other rows give the idle minutes, and the last says "Done".
-- The scheduler's advice has the figures of the plan that it leads to, saves a bus or adds a connection, and changes only links and departure times. How it counts those figures is only tested.
-- A headline such as "3 extra minutes cost a whole bus" never counts fewer minutes than one route has gained, in a rush or outside it. Its wording and its buses are only tested.
-- A number that the clerk types is accepted just within its stated limits, and moves none of the other typed numbers.
-- A departure that's stepped or turned by some minutes moves by just that many, and one that ends where it began leaves the plan alone. Measuring the pointer's turn is only tested.
+- A rider who has no connection is given the true reason: the other route's next bus leaves too soon to reach, it leaves after the longest wait, or the last one has gone.
+- Each arrival counts as two changes of bus, one to each other route. An hour's total and the day's leave none out, and count none twice. Every route has an arrival between 12:00 and 13:00.
+- Under the clock, a pair of routes is ticked if it has changes in that hour and they all connect, and is marked as missed if none does. A range of waits runs from the shortest to the longest, and "1 min short" is what the tightest change lacks.
+- A pair says "can't work" if the changing time is over the longest wait. Otherwise it says "no bus" if the hour has no arrival, or nothing left to catch.
+
+The sheets:
+
+- A timetable has a column for each stop, and for each place that any of its trips calls at, in the order driven. Each of the route's trips has a row, in order, with its bus and its times, and "no stop" only where it doesn't call. The last two columns have the first connection to each other route, and a dash only where there's none.
+- A bus's day has a row for each of its trips, in order, with the route, its detours in the order driven, and the times at which it leaves, is back and has rested.
+- If the plan varies and a bus would be idle for 60 minutes or more, its row says "Off until" and the time of that bus's very next trip. Every other row gives the idle minutes, except the last, which says "Done".
+
+Changing the plan:
+
+- The scheduler's advice changes only links and departure times. Each piece of advice is checked on every call, and dropped unless it saves a bus or adds a connection. It may gain one at the cost of the other. Its figures are counted again on the plan that it leads to, but that count is only tested.
+- The minutes worked out for a headline, such as "3 extra minutes cost a whole bus", are never fewer than any one route has gained, in a rush or outside it. That they aren't too many is only tested, and so is the sentence that's made from them, with its buses.
+- A whole number that the clerk enters is accepted if it's within the limits that its warning gives, and refused otherwise. It moves none of the other typed numbers.
+- A departure that's stepped or dragged by some minutes moves by just that many, and one that ends where it began leaves the plan alone. Measuring the drag is only tested.
 - Undo's history keeps the last 1,000 plans that it's given, and gives them back in order. That every change reaches it, and that it's saved, are only tested.
+- Before the page shows a message in its corner, it looks for the same one there, and goes ahead only if it finds none. That it does find a repeat, and that a new message does show, are only tested.
 
-It's also proved that a toast is only added after the page has looked for its text among those that are showing, and not found it. That the look finds them, and that a new message does show, are only tested.
-
-The other **proofs stop** at the values and text that the functions in rules/ return. They say nothing about what a view passes to those or draws from them, or about a call that panics. They take the town's minutes in town.stet as given. `stet prove` lists a few functions as assumed to return, each of which the code calls wherever its claim does.
+Apart from that last rule, the **proofs stop** at what the functions in rules/ work out. That the page gives them the right plan, and shows their answers, is only tested. The proofs take the town's minutes in town.stet as given, and say nothing about a call that panics. They also assume that a few functions finish, and `stet prove` lists those.
 
 These are **only tested**:
 
@@ -83,7 +96,7 @@ These are **only tested**:
 - That a timetable's note gives the rush frequency and the rushes.
 - That going by letter calls each bus out for the same first trip as the longest-ready rule would.
 - The town's minutes and names, that a place is halfway along its detour, the buses' letters, and the sheets' titles and notes. Tests also read the sheets of generated plans back as text, and check the trips, rests and connections again from that alone.
-- All that the page draws, and the rest of what it says: the map, the clock, its hour, its middle and its mark for a late rest, the chart, the totals, the price tags, and the sentences about a change and about why each bus is needed.
+- All that the page draws, and the rest of what it says: the map, the clock, its hour, its middle and its mark for a late rest, the chart, the totals, each card's buses and sums, the price tags, and the sentences about a change and about why each bus is needed.
 - That each control on the cards sets and shows its own part of the plan.
 - That the scheduler finds the best plan. On generated plans, its quick counts of an hour and of a day are compared with the roster, and its advice with a search of every link and timing. For a plan that varies, that search has two routes at 20 minutes or less, and slower ones are tried against random rivals.
 - That the scheduler answers within 3 seconds. The script times its two largest searches in the built site, which take about a fifth of a second.
