@@ -267,6 +267,79 @@ test "wherever a departure is held, it moves as far as it's turned, to the neare
   }
 }
 
+// Moves the mouse to a pixel of the window, whatever is there by now.
+fn point_in_window(tab: test_tabs.BrowserTab, x: F64, y: F64) {
+  whole = tab.bounding_box(css("html"))
+  tab.point_at(css("html"), x - whole.x, y - whole.y)
+}
+
+// Presses a mark, and takes the mouse along its ring through these angles from it, as a hand would
+// that expects the clock to stay where it was.
+fn turn_through(tab: test_tabs.BrowserTab, route: Route, minute: Int, degrees: [Int]) {
+  face = tab.bounding_box(css(".dial"))
+  scale = face.width / 480.0
+  for step, angle in [0] + degrees {
+    point = turned(dial.on_ring(route, minute), F64(angle))
+    point_in_window(tab, face.x + (240.0 + point.x) * scale, face.y + (240.0 + point.y) * scale)
+    if step == 0 { tab.pointer_down() }
+    expect tab.bounding_box(css(".dial")) == face
+  }
+
+  tab.pointer_up()
+}
+
+fn in_twos(degrees: Int) -> List<Int> { List.filled_by(degrees / 2, step => 2 * step + 2) }
+
+fn scroll_down(tab: test_tabs.BrowserTab, pixels: F64) {
+  tab.scroll_by(css(".scoreboard"), 0.0, pixels + tab.bounding_box(css("html")).y)
+  expect tab.bounding_box(css("html")).y == -pixels
+}
+
+test "on a scrolled page, a turn of 60 degrees is 10 minutes, and one step to undo" {
+  set_time_limit(120s)
+  tab = open_tab("/")
+  tab.resize(1280, 720)
+  scroll_down(tab, 150.0)
+  turn_through(tab, :station, 30, in_twos(60))
+  expect tab.value("Route 3 departure") == "10"
+  tab.click("Undo")
+  expect tab.value("Route 3 departure") == "0" and tab.is_disabled("Undo")
+}
+
+// The scheduler's two suggestions go as soon as a departure moves, and its panel gets shorter.
+fn scrolled_with_advice(width: Int, height: Int, leaves_at: MinutePast) -> test_tabs.BrowserTab {
+  tab = open_plan(Plan { longest_wait: 5 }.after([
+    :detour(:riverside_clinic, true),
+    :rush_headway(:riverside, 15),
+    :leaves_at(:station, leaves_at),
+  ]))
+  tab.resize(width, height)
+  tab.click("Find a better plan")
+  expect tab.count(css(".suggestion")) == 2
+  scroll_down(tab, 150.0)
+  tab
+}
+
+test "with advice showing on a scrolled page, a turn of 6 degrees is a minute later" {
+  tab = scrolled_with_advice(1366, 768, 15)
+  turn_through(tab, :station, 15, in_twos(6))
+  expect tab.value("Route 3 departure") == "16"
+}
+
+test "with advice showing on a scrolled page, a turn out and back changes nothing" {
+  tab = scrolled_with_advice(1366, 768, 15)
+  turn_through(tab, :station, 45, [2, 4, 6, 4, 2, 0])
+  expect tab.value("Route 3 departure") == "15" and tab.is_disabled("Undo")
+}
+
+test "with advice showing on a scrolled page, a turn of 60 degrees is 10 minutes on any laptop" {
+  set_time_limit(120s)
+  (width, height) = each((1280, 720), (1366, 768), (1440, 900))
+  tab = scrolled_with_advice(width, height, 0)
+  turn_through(tab, :station, 30, in_twos(60))
+  expect tab.value("Route 3 departure") == "10"
+}
+
 fn hourly(tab: test_tabs.BrowserTab) -> Text { tab.texts(css(".scoreboard dd"))[0] }
 
 test "the clock shows the rush's extra departures only in a rush hour" {
