@@ -340,6 +340,61 @@ test "with advice showing on a scrolled page, a turn of 60 degrees is 10 minutes
   expect tab.value("Route 3 departure") == "10"
 }
 
+// As their departures turn, these gain and lose connections, advice, buses and rows of the sheets,
+// so the page gets taller and shorter.
+fn restless_plans() -> List<Plan> {
+  linked = Plan {}.after([:detour(:riverside_clinic, true), :links(:all_three)])
+  [
+    linked,
+    linked.after([:leaves_at(:hillside, 1), :leaves_at(:station, 1)]),
+    linked.after([:rush_headway(:riverside, 10), :longest_wait(5), :leaves_at(:hillside, 0)]),
+    plan_to_turn(),
+  ]
+}
+
+test "in any window and at any scroll, the clock stays still and a departure follows the turn" {
+  set_time_limit(120s)
+  width = each(390, 800, 1280, 1440)
+
+  // A page that's scrolled to its very foot has to scroll back if it gets any shorter.
+  shows_foot = each(false, true)
+  var rng = random.new(width + Int(shows_foot))
+  for plan in restless_plans() {
+    tab = open_plan(plan)
+    tab.resize(width, 720)
+    tab.click("Find a better plan")
+    whole = tab.bounding_box(css("html"))
+
+    // The clock has to stay clear of the totals, and of the window's foot.
+    furthest = (tab.bounding_box(css(".dial")).y - whole.y - 90.0).to_int_clamped(0, 2000)
+    pixels = furthest - rng.below(min(furthest, 200))
+    if shows_foot {
+      tab.resize(width, whole.height.to_int_clamped(0, 9000) - pixels)
+    }
+
+    scroll_down(tab, F64(pixels))
+
+    route = Route.all[rng.below(3)]
+    service = plan.service(route)
+    angles = List.filled_by(5, _ => 6 * (rng.below(59) - 29) + rng.below(5) - 2)
+    turn_through(tab, route, service.leaves_at, angles)
+    minute = (service.leaves_at + (angles[4] + 3).floor_div(6)).floor_mod(service.headway)
+    expect tab.value("Route {route.number} departure") == "{minute}"
+    tab.close()
+  }
+}
+
+test "the wheel doesn't scroll the clock away while a mark is held, and does once it's let go" {
+  tab = open_tab("/")
+  face = tab.bounding_box(css(".dial"))
+  start_turning(tab)
+  tab.scroll_by(css(".dial"), 0.0, 100.0)
+  expect tab.bounding_box(css(".dial")) == face
+  tab.pointer_up()
+  tab.scroll_by(css(".dial"), 0.0, 100.0)
+  expect tab.bounding_box(css(".dial")).y == face.y - 100.0
+}
+
 fn hourly(tab: test_tabs.BrowserTab) -> Text { tab.texts(css(".scoreboard dd"))[0] }
 
 test "the clock shows the rush's extra departures only in a rush hour" {
