@@ -25,7 +25,7 @@ Send route 1 via the clinic, and a fourth bus appears. Link routes 1 + 2, and it
 
 The owner has settled these:
 
-- Wherever on its mark a departure is held, it moves as far as the pointer turns round the clock, to the nearest minute. A turn of under half a minute changes nothing.
+- Wherever on its mark a departure is held, it moves as far as the pointer turns round the clock, to the nearest minute, at any window size and however far the page is scrolled. The clock stays still while a mark is held. A turn of under half a minute changes nothing.
 - A message that's already showing isn't shown again.
 - A timetable explains its dashes. Its last two columns are headed "Route 2 leaves" and so on, and its note gives the changing time and the longest wait by which they were filled, or says why no connections are shown.
 - Every sheet of paper has its table's title, note and column headings, on A4 and on Letter. Each row is printed once and whole, each table starts a new sheet, and no sheet is blank.
@@ -102,7 +102,7 @@ These are **only tested**:
 - That the scheduler answers within 3 seconds. The script times its two largest searches in the built site, which take about a fifth of a second.
 - That making up the minutes that a pair of routes is short at noon gives it a connection.
 - Saving, sharing, and undoing across reloads and tabs, and that plans, histories and links from before the rushes still open.
-- Dragging, from all sides of a mark, and that a drag saves nothing until it's let go.
+- Dragging, from all sides of a mark, and that a drag saves nothing until it's let go. That the clock stays still is tried at four widths, part way down the page and at its foot. The tests' browser has no scroll bars, so those were tried by hand.
 - The council's conditions, and that each of its requests can be met.
 
 These are **checked as the page runs**: that the settings in a saved plan or a link are in range and fit together, and any index or sum that the compiler couldn't prove safe.
@@ -118,6 +118,7 @@ How a printout looks, beyond being complete, was checked by eye.
 - A wait that's over the longest wait isn't a connection.
 - A bus that leaves before the rider arrives isn't a near miss, so the page gives the wait for the next one.
 - A departure keeps its minute when the frequency changes, and is shown as the first of its hour. So :41 shows as 11 on a route that runs every 30 minutes, and as 1 on one that runs every 20.
+- While a mark is held, the wheel does nothing over the clock. The clerk can still scroll in other ways, and the turn is then measured round the clock's new place.
 - Repeating a message doesn't make it stay longer. Once it has gone, it can come back.
 - The council stamps any plan that the clerk keeps, even one from a link, and neither Undo nor Start over takes a stamp back.
 - No bus leaves at or after the day's end, but those that are out finish their trips.

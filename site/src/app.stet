@@ -19,7 +19,18 @@ claim never uses toasts.show except [notices.show]
 claim never uses toasts.show_with_button
 
 view Page() {
-  <div class="page" on.keydown.escape={clock_face.cancel_turn()}>
+  // The panels grow and shrink during a drag, and the clock has to stay still. It would move if the
+  // page's foot came up into the window, or if a scroll bar came or went.
+  live frame = clock_face.held_frame
+
+  <div
+    class="page"
+    class.held={@frame is not none}
+    style.min-height={if @frame is some(box) { "{box.height}px" } else { "" }}
+    style.width={if @frame is some(box) { "{box.width}px" } else { "" }}
+    style.margin-left={if @frame is some(box) { "{box.x}px" } else { "" }}
+    on.keydown.escape={clock_face.cancel_turn()}
+  >
     <header class="masthead">
       <img src="/icon.svg" alt=""/>
       <hgroup>

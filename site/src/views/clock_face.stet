@@ -16,10 +16,13 @@ import ./marks { RouteMark }
 // The pairing whose threads stand out, because the pointer is on it.
 var spotlight: Pairing? = none
 
-data Grip { route: Route, pointer: Int, start: Point }
+data Grip { route: Route, pointer: Int, start: Point, frame: page.Rect }
 
 // The ring that's being turned, the pointer that has hold of it, and where that took hold.
 var grip: Grip? = none
+
+// The box that the page had when a mark was taken hold of, for as long as it's held.
+pub live held_frame: page.Rect? = @grip?.frame
 
 // Where the pointer is, in pixels from the middle of the clock.
 fn pointed_at(event: PointerEvent) -> Point {
@@ -32,7 +35,8 @@ fn pointed_at(event: PointerEvent) -> Point {
 
 fn take_hold(route: Route, event: PointerEvent) {
   if @grip is none and event.button == 0 {
-    @grip = Grip { route, pointer: event.id, start: pointed_at(event) }
+    frame = page.rect(".page") else panic("the page is always drawn")
+    @grip = Grip { route, pointer: event.id, start: pointed_at(event), frame }
   }
 }
 
@@ -69,6 +73,7 @@ pub view ClockFace() {
       on.pointermove={turn(event)}
       on.pointerup={let_go(event)}
       on.pointercancel={cancel_turn()}
+      on.wheel={if @grip is not none { event.prevent_default() }}
     >
       <Rim/>
       for route in Route.all { <Ring route={route}/> }

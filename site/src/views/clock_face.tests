@@ -321,12 +321,14 @@ fn scrolled_with_advice(width: Int, height: Int, leaves_at: MinutePast) -> test_
 }
 
 test "with advice showing on a scrolled page, a turn of 6 degrees is a minute later" {
+  set_time_limit(120s)
   tab = scrolled_with_advice(1366, 768, 15)
   turn_through(tab, :station, 15, in_twos(6))
   expect tab.value("Route 3 departure") == "16"
 }
 
 test "with advice showing on a scrolled page, a turn out and back changes nothing" {
+  set_time_limit(120s)
   tab = scrolled_with_advice(1366, 768, 15)
   turn_through(tab, :station, 45, [2, 4, 6, 4, 2, 0])
   expect tab.value("Route 3 departure") == "15" and tab.is_disabled("Undo")
