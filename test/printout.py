@@ -2,11 +2,11 @@
 """Checks three things in the built site that a page test can't see: that the Print button asks the
 browser to print, what's on each sheet of paper, which it reads back from a PDF, and how long the
 scheduler takes."""
-import base64, collections, contextlib, functools, http.server, itertools, json, os, shutil, signal
-import subprocess, sys, tempfile, threading, time, urllib.parse
+import base64, collections, itertools, os, sys, time
 
 sys.dont_write_bytecode = True
 import pdf_text
+from chromium import expect, new_tab, serve
 
 PAPERS = {"A4": (8.27, 11.69), "Letter": (8.5, 11)}
 ROUTES = ["Route 1, Riverside", "Route 2, Hillside", "Route 3, Station"]
@@ -26,58 +26,6 @@ READ_TABLES = """[...document.querySelectorAll('.sheet')].map(sheet => {
   const rows = [...sheet.querySelectorAll('tbody tr')].map(row => texts(row, ':scope > *'))
   return [texts(sheet, 'h3')[0], texts(sheet, 'p')[0], texts(sheet, 'thead th'), rows]
 })"""
-
-
-class QuietHandler(http.server.SimpleHTTPRequestHandler):
-    def log_message(self, *_):
-        pass
-
-
-def serve(folder):
-    handler = functools.partial(QuietHandler, directory=folder)
-    server = http.server.ThreadingHTTPServer(("127.0.0.1", 0), handler)
-    threading.Thread(target=server.serve_forever, daemon=True).start()
-    return f"http://127.0.0.1:{server.server_port}/"
-
-
-@contextlib.contextmanager
-def chromium_tab():
-    """Yields a function that sends a DevTools command to a new tab, and returns its result."""
-    program = os.environ.get("CHROME_PATH") or shutil.which("chromium")
-    if not program:
-        sys.exit("Put chromium on the PATH, or set CHROME_PATH.")
-
-    with tempfile.TemporaryDirectory(ignore_cleanup_errors=True) as profile:
-        # Chromium reads commands from file descriptor 3, and answers on 4.
-        browser = subprocess.Popen(
-            ["sh", "-c", 'exec "$@" 3<&0 4>&1 </dev/null >/dev/null 2>&1', "sh", program, "--headless",
-             "--no-sandbox", "--disable-background-networking", "--remote-debugging-pipe",
-             f"--user-data-dir={profile}"],
-            stdin=subprocess.PIPE, stdout=subprocess.PIPE)
-
-        def send(session, method, **params):
-            command = {"id": 1, "method": method, "params": params, **session}
-            browser.stdin.write(json.dumps(command).encode() + b"\0")
-            browser.stdin.flush()
-            while True:
-                pieces = iter(lambda: browser.stdout.read(1) or sys.exit("Chromium quit."), b"\0")
-                message = json.loads(b"".join(pieces))
-                if "error" in message:
-                    sys.exit(f"{method} failed: {message['error']}")
-                if "result" in message:
-                    return message["result"]
-
-        try:
-            target = send({}, "Target.createTarget", url="about:blank")
-            yield functools.partial(send, send({}, "Target.attachToTarget", flatten=True, **target))
-        finally:
-            browser.terminate()
-            browser.wait()
-
-
-def expect(found, wanted, what):
-    if found != wanted:
-        sys.exit(f"{what}: found {found!r}, and wanted {wanted!r}.")
 
 
 def without_spaces(texts):
@@ -176,55 +124,30 @@ def check_plans(print_plan):
 
 
 def main():
-    signal.signal(signal.SIGALRM, lambda *_: sys.exit("Chromium stopped answering."))
-    signal.alarm(300)
-    with chromium_tab() as send:
-        def evaluate(expression):
-            reply = send("Runtime.evaluate", expression=expression, returnByValue=True)
-            if "exceptionDetails" in reply:
-                sys.exit(f"`{expression}` threw {reply['result']}")
-            return reply["result"].get("value")
-
-        def wait_for(condition):
-            deadline = time.monotonic() + 60
-            while not evaluate(condition):
-                if time.monotonic() > deadline:
-                    sys.exit(f"`{condition}` never became true.")
-                time.sleep(0.1)
-
-        def press(label):
-            evaluate(f"[...document.querySelectorAll('button')].find(it => it.innerText == '{label}').click()")
-
-        def open_plan(plan):
-            evaluate(f"location.hash = '{urllib.parse.quote(json.dumps(plan))}'")
-
-            # The page takes the plan out of the address once it has opened it.
-            wait_for("location.hash == ''")
-
+    with new_tab() as tab:
         def print_plan(plan):
             """Checks a plan's printout on each paper. Returns its tables, and their sheets on each."""
-            open_plan(plan)
-            tables = [Table(*it) for it in evaluate(READ_TABLES)]
+            tab.open_plan(plan)
+            tables = [Table(*it) for it in tab.evaluate(READ_TABLES)]
             printouts = []
             for paper, (width, height) in PAPERS.items():
-                pdf = send("Page.printToPDF", paperWidth=width, paperHeight=height, generateTaggedPDF=False)
+                pdf = tab.send("Page.printToPDF", paperWidth=width, paperHeight=height, generateTaggedPDF=False)
                 printouts.append(check_printout(tables, base64.b64decode(pdf["data"]), f"{plan} on {paper}"))
             return tables, printouts
 
-        send("Page.navigate", url=serve(os.environ["SITE"]))
-        wait_for("document.querySelector('.sheet') != null")
+        tab.visit(serve(os.environ["SITE"]))
         check_plans(print_plan)
 
-        evaluate("var timesPrinted = 0; window.print = () => { timesPrinted++ }")
-        press("Print")
-        wait_for("timesPrinted == 1")
+        tab.evaluate("var timesPrinted = 0; window.print = () => { timesPrinted++ }")
+        tab.press("Print")
+        tab.wait_for("timesPrinted == 1")
 
         # If nothing can connect, every timing ties, and none can be passed over.
         for plan in [PEAKIEST, {**PEAKIEST, "changing_time": 10, "longest_wait": 1}]:
-            open_plan(plan)
+            tab.open_plan(plan)
             asked = time.monotonic()
-            press("Find a better plan")
-            wait_for("document.querySelector('.suggestion') != null")
+            tab.press("Find a better plan")
+            tab.wait_for("document.querySelector('.suggestion') != null")
             seconds = time.monotonic() - asked
             expect(seconds < 3, True, f"The scheduler's {seconds:.1f} seconds are under 3")
 
