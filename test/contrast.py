@@ -10,6 +10,12 @@ THEMES = ["dark", "light"]
 RUSHED = {"services": [{"rush_headway": 15}, {"leaves_at": 2}, {}], "links": "one_and_two",
           "detours": ["riverside_clinic"], "only_in": [["riverside_clinic", "rush"]]}
 
+# This has every route's detours, every kind of choice, and prices that cost and save.
+UNEVEN = {"services": [{"headway": 20, "rest": 6, "leaves_at": 7}, {"headway": 60, "rush_headway": 20, "rest": 9},
+                       {"headway": 15, "rest": 3, "leaves_at": 13}], "links": "all_three", "last_hour": 16,
+          "detours": ["riverside_supermarket", "hillside_clinic", "station_school"],
+          "only_in": [["hillside_clinic", "usual"]]}
+
 Box = collections.namedtuple("Box", "x y width height")
 
 # Gives a PNG as rows of text, with "#" for each pixel whose contrast with the first is 3 to 1 or
@@ -85,11 +91,51 @@ def check_rushed_plan(tab):
                    f"How many of {part} are seen in a {theme} theme")
 
 
+def filled_parts(tab):
+    """Maps each element or pseudo-element that has a background to its name, its box, and whether
+    it's a bare shape with nothing in it. Fields are left out, since the browser draws those."""
+    snapshot = tab.send("DOMSnapshot.captureSnapshot", computedStyles=["background-color", "background-image"])
+    strings, nodes, layout = snapshot["strings"], *map(snapshot["documents"][0].get, ["nodes", "layout"])
+    parents = set(nodes["parentIndex"])
+
+    def name(node):
+        words = [strings[it] for it in nodes["attributes"][node]]
+        return dict(zip(words[::2], words[1::2])).get("class") or strings[nodes["nodeName"][node]]
+
+    parts = {}
+    for node, styles, bounds in zip(layout["nodeIndex"], layout["styles"], layout["bounds"]):
+        is_filled = [strings[it] for it in styles] not in ([], ["rgba(0, 0, 0, 0)", "none"])
+        is_field = "INPUT" in [strings[nodes["nodeName"][it]] for it in (node, nodes["parentIndex"][node])]
+        if is_filled and not is_field and nodes["nodeType"][node] == 1 and min(bounds[2:]) > 0:
+            parts[nodes["backendNodeId"][node]] = (
+                f"{name(nodes['parentIndex'][node])} > {name(node)}", Box(*bounds), node not in parents)
+    return parts
+
+
+def check_nothing_is_lost(tab, plan):
+    """Forced colors take away every background. Whatever is drawn with one, because it's a bare
+    shape or its fill stands out, has to be seen in some other way. And just the chosen are marked."""
+    show(tab, plan)
+    chosen = tab.evaluate("[...document.querySelectorAll('[type=radio]:checked')].map(it => it.ariaLabel)")
+    for theme in THEMES:
+        ordinary = take_picture(tab, theme, forced_colors="none")
+        wanted = {id: name for id, (name, box, is_bare) in filled_parts(tab).items()
+                  if is_bare or is_marked(ordinary, box)}
+        expect(len(wanted) > 100, True, "The parts to look for were found")
+
+        forced = take_picture(tab, theme)
+        seen = {id for id, (_, box, _) in filled_parts(tab).items() if is_marked(forced, box)}
+        expect(sorted({wanted[id] for id in wanted.keys() - seen}), [], f"What's lost in a {theme} theme")
+        expect(marked_choices(tab, forced), chosen, f"The choices that are marked in a {theme} theme")
+
+
 def main():
     with new_tab() as tab:
         # The whole page fits in this window.
         tab.send("Emulation.setDeviceMetricsOverride", width=1366, height=3000, deviceScaleFactor=1, mobile=False)
         tab.visit(serve(os.environ["SITE"]))
+        for plan in [{}, UNEVEN, RUSHED]:
+            check_nothing_is_lost(tab, plan)
         check_rushed_plan(tab)
 
 
