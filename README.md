@@ -8,7 +8,7 @@ It's written in Stet, and runs in the browser with no server. Stet's pages are e
     stet prove --thorough && stet test --thorough --scripts
     stet release        # writes the site to site/dist
 
-The tests need Chromium, and test/printout.py needs Python 3.10 or later.
+The tests need Chromium, and the scripts in test/ need Python 3.10 or later.
 
 ## Using it
 
@@ -31,6 +31,7 @@ The owner has settled these:
 - Every sheet of paper has its table's title, note and column headings, on A4 and on Letter. Each row is printed once and whole, each table starts a new sheet, and no sheet is blank.
 - A changing time over the longest wait is allowed. Each pair of routes then says "can't work", and a warning says why.
 - A rider needs the full changing time even if their own bus goes on as the other route.
+- In a high-contrast theme, dark or light, each chosen frequency, rush frequency, link and detour period is plainly marked. The chart's trips, rests and rushes, the minutes in the cards' bars and the samples in the clock's key can all be seen.
 - Undo is shared among tabs. **It has a limit:** if several links open in the same instant, one link's plan may miss the history.
 
 And these, about the rushes:
@@ -97,6 +98,7 @@ These are **only tested**:
 - That going by letter calls each bus out for the same first trip as the longest-ready rule would.
 - The town's minutes and names, that a place is halfway along its detour, the buses' letters, and the sheets' titles and notes. Tests also read the sheets of generated plans back as text, and check the trips, rests and connections again from that alone.
 - All that the page draws, and the rest of what it says: the map, the clock, its hour, its middle and its mark for a late rest, the chart, the totals, each card's buses and sums, the price tags, and the sentences about a change and about why each bus is needed.
+- High contrast. A script takes pictures of three plans with Chromium's forced colors, dark and light. It checks that just the chosen buttons are marked, and that whatever is drawn with a background still stands out. It hasn't been tried on Windows itself.
 - That each control on the cards sets and shows its own part of the plan.
 - That the scheduler finds the best plan. On generated plans, its quick counts of an hour and of a day are compared with the roster, and its advice with a search of every link and timing. For a plan that varies, that search has two routes at 20 minutes or less, and slower ones are tried against random rivals.
 - That the scheduler answers within 3 seconds. The script times its two largest searches in the built site, which take about a fifth of a second.
@@ -119,6 +121,7 @@ How a printout looks, beyond being complete, was checked by eye.
 - A bus that leaves before the rider arrives isn't a near miss, so the page gives the wait for the next one.
 - A departure keeps its minute when the frequency changes, and is shown as the first of its hour. So :41 shows as 11 on a route that runs every 30 minutes, and as 1 on one that runs every 20.
 - While a mark is held, the wheel does nothing over the clock. The clerk can still scroll in other ways, and the turn is then measured round the clock's new place.
+- In a high-contrast theme, a choice takes the theme's highlight. The routes keep their own colors, as do the map and the clock.
 - Repeating a message doesn't make it stay longer. Once it has gone, it can come back.
 - The council stamps any plan that the clerk keeps, even one from a link, and neither Undo nor Start over takes a stamp back.
 - No bus leaves at or after the day's end, but those that are out finish their trips.
@@ -133,6 +136,6 @@ How a printout looks, beyond being complete, was checked by eye.
 
 ## The code
 
-In site/src, rules/ has the plain functions and their claims. Start with plan.stet, trips.stet, roster.stet and transfers.stet. The scheduler is advice.stet, which searches with pattern.stet, or with timings.stet if the plan varies. drawing/ has the geometry, state/ has the shared vars, and views/ has the panels, each with its styles and page tests. test/ has the script that prints the built site, and its reader for PDFs.
+In site/src, rules/ has the plain functions and their claims. Start with plan.stet, trips.stet, roster.stet and transfers.stet. The scheduler is advice.stet, which searches with pattern.stet, or with timings.stet if the plan varies. drawing/ has the geometry, state/ has the shared vars, and views/ has the panels, each with its styles and page tests. test/ has the scripts that try the built site, with their driver for Chromium and a reader for PDFs.
 
 The page uses Stet's look, data_table, tabs, toasts, tooltips and icons. It leaves out dialog, since Start over can be undone and needs no question, and shortcuts, since the only key of its own is Escape. It leaves out undo too, whose history can't be saved. The map is always shown whole, so it isn't zoomable.

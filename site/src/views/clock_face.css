@@ -61,3 +61,9 @@ li { display: flex; align-items: center; gap: 3px; margin: 0; }
 @media (max-width: 1000px) {
   .pairings { grid-template: none / 1fr 1fr; grid-auto-flow: row; }
 }
+
+/* Forced colors leave the clock's own alone, so its key keeps them too. */
+@media (forced-colors: active) {
+  .key li::before { forced-color-adjust: none; color: CanvasText; }
+  .key .rests:not(.late)::before { opacity: 0.5; }
+}

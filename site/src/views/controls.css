@@ -58,3 +58,8 @@
   scale: 0.9;
   pointer-events: none;
 }
+
+@media (forced-colors: active) {
+  .choice:has(:checked) { forced-color-adjust: none; background: Highlight; color: HighlightText; }
+  .choice:has(:focus-visible) { outline-color: CanvasText; }
+}

@@ -43,3 +43,9 @@
 
 .pause { inset-block: 11px; background: var(--ink); }
 .now { inset-block: -3px; width: 2px; background: var(--ink); pointer-events: none; }
+
+/* A trip keeps its route's color, as it does on the map and the clock. */
+@media (forced-colors: active) {
+  .trip, .rush { forced-color-adjust: none; }
+  .rush, .pause, .now { background: CanvasText; color: Canvas; }
+}

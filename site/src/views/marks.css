@@ -36,3 +36,7 @@
   line-height: 1.3;
   text-align: center;
 }
+
+@media (forced-colors: active) {
+  .route-mark, .saves { forced-color-adjust: none; }
+}

@@ -42,3 +42,8 @@
 .detour-switch input:checked { border-color: var(--route); background-color: var(--route); }
 .detour-periods { margin-block: 8px 6px; font-size: 0.8rem; }
 .detour-periods :global(.choice) { flex: auto; }
+
+@media (forced-colors: active) {
+  .spans { forced-color-adjust: none; }
+  .resting { background: CanvasText; }
+}

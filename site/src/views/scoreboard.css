@@ -75,6 +75,10 @@ dd { margin: 0; color: #fff; font-size: 1.25rem; font-weight: 700; line-height: 
   dt { font-size: 0.68rem; line-height: 1.15; }
 }
 
+@media (forced-colors: active) {
+  .scoreboard { border: 1px solid; }
+}
+
 @media print {
   .scoreboard { display: none; }
 }
