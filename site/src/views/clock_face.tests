@@ -342,6 +342,25 @@ test "with advice showing on a scrolled page, a turn of 60 degrees is 10 minutes
   expect tab.value("Route 3 departure") == "10"
 }
 
+test "a turn that makes trips overlap the rush brings up the card's line about it" {
+  set_time_limit(120s)
+  tab = open_plan(Plan {}.after([
+    :rush_headway(:riverside, 10),
+    :leaves_at(:riverside, 15),
+    :detour_period(:riverside_supermarket, :usual),
+  ]))
+  card = css(".route-card.route-1")
+  tab.resize(1366, 768)
+  expect tab.texts(css(".route-1 .pool")) == ["3 buses"] and not tab.has_text(card, "Longer trips")
+  scroll_down(tab, 150.0)
+  turn_through(tab, :riverside, 15, in_twos(60))
+  expect tab.value("Route 1 departure") == "25" and tab.texts(css(".route-1 .pool")) == ["4 buses"]
+  expect tab.has_text(
+    card,
+    "Longer trips overlap the start of the rush, which costs 1 more bus at 15:25.",
+  )
+}
+
 // As their departures turn, these gain and lose connections, advice, buses and rows of the sheets,
 // so the page gets taller and shorter.
 fn restless_plans() -> List<Plan> {

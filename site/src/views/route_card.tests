@@ -1,6 +1,6 @@
 import json
 import test_tabs { BrowserTab, css, open_tab, wait }
-import ../rules/plan { Plan }
+import ../rules/plan { MinutePast, Plan }
 import ./helpers { enter, messages, open_plan, uneven_plan }
 
 with test_tabs
@@ -189,4 +189,54 @@ test "a card gives the rush's sum too, just where that or the frequency differs"
   ]
   expect Route.all.map(route => tab.count(css(".route-{route.number} figure"))) == [2, 1, 2]
   expect tab.count(css(".route-1 figure:last-child .box")) == 3
+}
+
+// Outside the rush, route 1's trip and rest take 33 minutes. In it they take 29, every 10.
+fn overlapping(leaves_at: MinutePast) -> Plan {
+  Plan {}.after([
+    :rush_headway(:riverside, 10),
+    :leaves_at(:riverside, leaves_at),
+    :detour_period(:riverside_supermarket, :usual),
+  ])
+}
+
+// What each card says last, if that's about an overlap, and otherwise "".
+fn overlap_lines(tab: BrowserTab) -> List<Text> {
+  Route.all.map(route => {
+    last = tab.texts(css(".route-card.route-{route.number} > :last-child")).join("")
+    if last.starts_with("Longer trips") { last } else { "" }
+  })
+}
+
+fn costs(buses_at: Str) -> Text {
+  "Longer trips overlap the start of the rush, which costs {buses_at}."
+}
+
+test "a card says when the start of the rush costs a bus that its sums don't show" {
+  tab = open_plan(overlapping(25))
+  expect tab.texts(css(".pool")) == ["4 buses", "1 bus", "1 bus"]
+  expect overlap_lines(tab) == [costs("1 more bus at 15:25"), "", ""]
+
+  (field, number, buses, line): (Str, Str, Text, Text) = each(
+    ("Route 1 departure", "20", "4 buses", costs("1 more bus at 15:20")),
+    ("Morning rush start", "8", "4 buses", costs("1 more bus at 08:25")),
+    ("Route 1 departure", "19", "3 buses", ""),
+    ("Afternoon rush length", "0", "3 buses", ""),
+  )
+  enter(tab, field, number)
+  expect tab.texts(css(".route-1 .pool")) == [buses] and overlap_lines(tab) == [line, "", ""]
+}
+
+test "linked routes' cards all say what the overlap costs them together" {
+  tab = open_plan(overlapping(25))
+  tab.click("Link 1 + 3")
+  expect tab.texts(css(".pool b")) == ["5 buses", "1 bus", "5 buses"]
+  expect overlap_lines(tab) == [costs("1 more bus at 15:25"), "", costs("1 more bus at 15:25")]
+
+  tab.click("Route 3 every 15 minutes in the rush")
+  enter(tab, "Route 3 departure", "25")
+  tab.click("Route 3 via School")
+  tab.click("Route 3 via School: Outside the rush")
+  expect tab.texts(css(".pool b")) == ["7 buses", "1 bus", "7 buses"]
+  expect overlap_lines(tab) == [costs("2 more buses at 15:25"), "", costs("2 more buses at 15:25")]
 }
