@@ -1,6 +1,7 @@
 import json
+import random
 import test_tabs { BrowserTab, css, open_tab, wait }
-import ../rules/plan { MinutePast, Plan }
+import ../rules/plan { Change, Links, MinutePast, MorningHour, Plan, Rest, RushHours }
 import ./helpers { enter, messages, open_plan, uneven_plan }
 
 with test_tabs
@@ -239,4 +240,80 @@ test "linked routes' cards all say what the overlap costs them together" {
   tab.click("Route 3 via School: Outside the rush")
   expect tab.texts(css(".pool b")) == ["7 buses", "1 bus", "7 buses"]
   expect overlap_lines(tab) == [costs("2 more buses at 15:25"), "", costs("2 more buses at 15:25")]
+}
+
+// Few plans have an overlap, so these lean toward a frequent rush and detours outside it.
+fn rushed_plan(edit rng: random.Rng) -> Plan {
+  var changes: List<Change> = [
+    :links(Links.all[rng.below(5)]),
+    :morning_start(MorningHour(5 + rng.below(4))),
+    :afternoon_hours(RushHours(rng.below(4))),
+  ]
+  minute = rng.below(50)
+  for route in Route.all {
+    changes.push(:headway(route, headways[2 + rng.below(3)]))
+    changes.push(:rush_headway(route, headways[rng.below(2)]))
+    changes.push(:rest(route, Rest(rng.below(8))))
+    changes.push(:leaves_at(route, MinutePast(minute + rng.below(3))))
+  }
+
+  periods: List<Period?> = [none, :rush, :usual, :usual, :usual, :usual]
+  for detour in Detour.all { changes.push(:detour_period(detour, periods[rng.below(6)])) }
+  Plan {}.after(changes)
+}
+
+// The buses that are drawn in the longer of a card's bars.
+fn larger_sum(tab: BrowserTab, route: Route) -> Int {
+  [1, 2].map(it => tab.count(css(".route-{route.number} figure:nth-of-type({it}) .box"))).max()
+    else 0
+}
+
+test "a card's sums and its last line account for all of its buses, at the chart's time" {
+  set_time_limit(120s)
+  var rng = random.new(each(0..4)), overlaps = 0
+  tab = open_tab("/")
+  for _ in 0..10 {
+    plan = rushed_plan(edit rng)
+    tab.store(:local, "plan", json.encode(plan))
+    reasons = tab.texts(css(".reasons"))[0].split('.').list()
+    for at, line in overlap_lines(tab) {
+      pool = Route.all.filter(route => plan.links.joins(route, Route.all[at]))
+      counted = tab.texts(css(".pool b"))[at].cut(' ').0.to_int() else panic("no count")
+      unexplained = counted - pool.sum(route => larger_sum(tab, route))
+      if unexplained <= 0 {
+        expect line == ""
+        continue
+      }
+
+      numbers = words.listed(pool.map(route => "{route.number}"))
+      reason = reasons.first_where(it => it.contains(" {numbers} need")) else panic("no reason")
+      time = (reason.cut_text("when the ").1 else "").cut(' ').0
+      expect line
+        == costs("{unexplained} more {if unexplained == 1 { "bus" } else { "buses" }} at {time}")
+      overlaps += 1
+    }
+  }
+
+  expect overlaps > 0
+}
+
+// Where the controls of the linked routes' cards are, from the top of the cards.
+fn control_heights(tab: BrowserTab) -> List<F64> {
+  top = tab.bounding_box(css(".route-card.route-1")).y
+  tab.bounding_boxes(css(".route-card:not(.route-2) :is(.detour-switch, .choices, .stepper)"))
+    .map(box => box.y - top)
+}
+
+test "the line moves no control on its cards, even where one of them is above the other" {
+  set_time_limit(120s)
+  tab = open_plan(overlapping(19).after([:links(:one_and_three), :leaves_at(:station, 25)]))
+  for width in [320, 390, 730, 1200, 1366] {
+    tab.resize(width, 800)
+    at_first = control_heights(tab)
+    tab.click("Route 1 departure: more")
+    expect overlap_lines(tab).map(line => line.is_empty()) == [false, true, false]
+    expect control_heights(tab) == at_first
+    tab.click("Route 1 departure: less")
+    expect overlap_lines(tab) == ["", "", ""] and control_heights(tab) == at_first
+  }
 }
