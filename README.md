@@ -45,6 +45,7 @@ And these, about the rushes:
 - The clock can be set to any of the day's hours, and is at 12 at first. It, its six pairs and the hourly connections show what really happens in that hour. The hour isn't part of the plan.
 - The clock's hand follows Run the day, whichever hour the clock is set to, and its middle shows just the minute, as ":12". The full time is beside the slider.
 - A route's card gives its driving and rest for the rush too, where their sum or the frequency differs.
+- **A card never counts more buses than the sums and its last line account for.** Just when its count is more than the buses in the larger of its sums, it ends with "Longer trips overlap the start of the rush, which costs 1 more bus at 15:25." The number is the difference, and the time is the one under the chart. Linked routes add up their larger sums, and each of their cards has the line. It doesn't move that card's controls as it comes and goes.
 - A timetable has a column for each place that any of its trips calls at, and the other trips say "no stop" there. Its note gives any rush frequency, with each rush that isn't empty. A bus's day names each trip's detours in the order driven.
 - The scheduler counts connections a day if the plan varies, and otherwise noon's. It finds the best of all links and departure times, changes nothing else, and answers within 3 seconds.
 - The council counts the whole fleet, but only usual frequencies, all-day detours and noon's connections.
@@ -64,6 +65,7 @@ The buses:
 - No bus leaves before it has arrived and taken its whole rest, or goes on to a route that isn't linked.
 - If the plan varies, each departure goes to the earliest letter that could make it: every earlier one is out, resting or on routes that aren't linked to this one. Otherwise it goes to the linked bus that has been ready for longest. Either way, another bus is called out only if none is ready.
 - No smaller fleet could make the same trips, with those rests and links.
+- A sum's buses are the fewest that cover a trip and its rest at that frequency. A card's last line is worked out just if its count is more than the larger sums of its route and those linked to it, and its number is the difference. At its time, every bus in that count is out or resting. That this is in a rush, with longer trips from before it still out, is only tested.
 
 The connections:
 
@@ -97,7 +99,7 @@ These are **only tested**:
 - That a timetable's note gives the rush frequency and the rushes.
 - That going by letter calls each bus out for the same first trip as the longest-ready rule would.
 - The town's minutes and names, that a place is halfway along its detour, the buses' letters, and the sheets' titles and notes. Tests also read the sheets of generated plans back as text, and check the trips, rests and connections again from that alone.
-- All that the page draws, and the rest of what it says: the map, the clock, its hour, its middle and its mark for a late rest, the chart, the totals, each card's buses and sums, the price tags, and the sentences about a change and about why each bus is needed.
+- All that the page draws, and the rest of what it says: the map, the clock, its hour, its middle and its mark for a late rest, the chart, the totals, each card's buses, sums and last line, the price tags, and the sentences about a change and about why each bus is needed.
 - High contrast. A script takes pictures of three plans with Chromium's forced colors, dark and light. It checks that just the chosen buttons are marked, and that whatever is drawn with a background still stands out. It hasn't been tried on Windows itself.
 - That each control on the cards sets and shows its own part of the plan.
 - That the scheduler finds the best plan. On generated plans, its quick counts of an hour and of a day are compared with the roster, and its advice with a search of every link and timing. For a plan that varies, that search has two routes at 20 minutes or less, and slower ones are tried against random rivals.
@@ -130,7 +132,7 @@ How a printout looks, beyond being complete, was checked by eye.
 - A rest is marked late if its route leaves during it, unless a link saves a bus in that hour.
 - A pair's waits and its minutes short leave out any rider whose last bus has gone.
 - A plan varies by its settings, even if both rushes are empty.
-- A card's sums are for a service that has settled. As a rush starts or ends, long and short trips overlap, and a route may need a bus more than either sum shows. The count at the top of the card has it.
+- A card's sums are for a service that has settled. In a narrow window, a linked card is above its partner, and its last line would push that one down. So it keeps two lines' room if one of those routes has both a rush frequency and longer trips outside the rush. The press that first gives a route both, or a new link, can still move the lower card.
 - If a rush and the rest of the day gain different minutes, a headline gives the greater number.
 - If the plan varies and several others are equally good, the scheduler offers one with the fewest changes, and then the fewest minutes moved.
 

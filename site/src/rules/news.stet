@@ -134,8 +134,9 @@ pub fn reasons_for_fleet(roster: Roster) -> List<Text> {
   var reasons = List<Text>()
   for pool in Route.all {
     routes = Route.all.filter(route => pool_of(roster.plan.links, route) == pool)
+    if routes.is_empty() { continue }
     pinch = roster.pinch.filter(at => routes.has(roster.trips[at].route))
-    moment = words.time_of_day(pinch.map(at => roster.trips[at].leaves).max() else continue)
+    moment = words.time_of_day(roster.busiest_minute(pool) else panic("every route has trips"))
     numbers = words.listed(routes.map(route => "{route.number}"))
     subject = if routes.size == 1 { "Route {numbers} needs" } else { "Routes {numbers} need" }
     if pinch.size == 1 {

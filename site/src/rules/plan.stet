@@ -210,7 +210,17 @@ pub fn Plan.cycle_minutes(self, route: Route, period: Period) -> Int {
 
 // How many buses a route needs to keep up this period's service, if it shares none.
 pub fn Plan.buses_alone(self, route: Route, period: Period) -> Int {
+  // They're the fewest that can cover a trip and its rest, leaving as often as the route does.
+  spec headway = @service(route).headway_in(period)
+  claim (result - 1) * headway < @cycle_minutes(route, period) <= result * headway
+
   @cycle_minutes(route, period).ceil_div(@service(route).headway_in(period))
+}
+
+// Whether the route's trips get both shorter and more frequent as a rush starts.
+pub fn Plan.can_overlap(self, route: Route) -> Bool {
+  @service(route).rush_headway is not none
+    and @cycle_minutes(route, :usual) > @cycle_minutes(route, :rush)
 }
 
 pub type Change =

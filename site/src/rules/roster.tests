@@ -1,4 +1,5 @@
-import ./helpers { steady }
+import random
+import ./helpers { rushed_plan, steady }
 import ./plan { Change, Period }
 import ./town
 import ./words
@@ -50,6 +51,25 @@ test "a pool's other buses are all busy when its last one is called out" (
   pinch = roster.pinch.map(at => roster.trips[at]).filter(it => plan.links.joins(route, it.route))
   moment = pinch[pinch.size - 1].leaves
   for trip in pinch { expect trip.leaves <= moment < trip.rested(plan) }
+}
+
+test "where a card blames an overlap, a longer trip from before the rush really is still out" {
+  var rng = random.new(each(0..10)), overlaps = 0
+  for _ in 0..50 {
+    plan = rushed_plan(edit rng)
+    roster = Roster(plan)
+    for route in Route.all {
+      overlap = roster.overlap(route) else continue
+      still_out = roster.trips
+        .filter(it => it.leaves < overlap.minute < it.rested(plan))
+        .filter(it => plan.links.joins(it.route, route) and plan.period_at(it.leaves) == :usual)
+      expect plan.period_at(overlap.minute) == :rush
+      expect still_out.count(it => plan.can_overlap(it.route)) >= overlap.buses
+      overlaps += 1
+    }
+  }
+
+  expect overlaps > 0
 }
 
 test "the bus that has been ready longest goes first, and a tie goes to the earlier letter" {

@@ -38,10 +38,19 @@
   cursor: pointer;
 }
 
-.detour-switch > span { flex: 1; }
+/* A price can make the words wrap. Two lines fit the row, so the controls below it stay put. */
+.detour-switch > span { flex: 1; line-height: 0.92; }
+.detour-switch .hint { white-space: nowrap; }
+
 .detour-switch input:checked { border-color: var(--route); background-color: var(--route); }
 .detour-periods { margin-block: 8px 6px; font-size: 0.8rem; }
 .detour-periods :global(.choice) { flex: auto; }
+
+.overlap { min-height: 2lh; color: var(--ink); }
+
+@media (min-width: 1251px) {
+  .room { display: none; }
+}
 
 @media (forced-colors: active) {
   .spans { forced-color-adjust: none; }

@@ -48,11 +48,28 @@ pub view RouteCard(route: Route) {
     <Stepper setting={:leaves_at(route)} label="Leaves at (min past)" name="{name} departure"/>
     <RushFrequency route={route}/>
 
-    // This comes last, so that it doesn't move a button that's being pressed.
+    // These come last, so that they don't move a button that's being pressed.
     if @differs_in_rush {
       <CycleBar route={route} period={:rush} is_linked={not @partners.is_empty()}/>
     }
+    <OverlapLine route={route} partners={@partners}/>
   </section>
+}
+
+view OverlapLine(route: Route, partners: [Route]) {
+  // Linked cards get the line together. In a narrow window one is above another, so it keeps room
+  // for the line, which would otherwise push the lower card's buttons about.
+  keeps_room = partners.any(other => other.number > route.number)
+    and (desk.plan.can_overlap(route) or partners.any(other => desk.plan.can_overlap(other)))
+
+  if desk.roster.overlap(route) is some(overlap) {
+    cost = overlap.buses.with_noun("more bus", "more buses")
+    <p class="hint overlap">
+      "Longer trips overlap the start of the rush, which costs {cost} at {words.time_of_day(overlap.minute)}."
+    </p>
+  } else if keeps_room {
+    <p class="hint overlap room"></p>
+  }
 }
 
 view RushFrequency(route: Route) {

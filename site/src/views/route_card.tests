@@ -1,7 +1,8 @@
 import json
 import random
 import test_tabs { BrowserTab, css, open_tab, wait }
-import ../rules/plan { Change, Links, MinutePast, MorningHour, Plan, Rest, RushHours }
+import ../rules/helpers as rules_helpers { rushed_plan }
+import ../rules/plan { MinutePast, Plan }
 import ./helpers { enter, messages, open_plan, uneven_plan }
 
 with test_tabs
@@ -242,26 +243,6 @@ test "linked routes' cards all say what the overlap costs them together" {
   expect overlap_lines(tab) == [costs("2 more buses at 15:25"), "", costs("2 more buses at 15:25")]
 }
 
-// Few plans have an overlap, so these lean toward a frequent rush and detours outside it.
-fn rushed_plan(edit rng: random.Rng) -> Plan {
-  var changes: List<Change> = [
-    :links(Links.all[rng.below(5)]),
-    :morning_start(MorningHour(5 + rng.below(4))),
-    :afternoon_hours(RushHours(rng.below(4))),
-  ]
-  minute = rng.below(50)
-  for route in Route.all {
-    changes.push(:headway(route, headways[2 + rng.below(3)]))
-    changes.push(:rush_headway(route, headways[rng.below(2)]))
-    changes.push(:rest(route, Rest(rng.below(8))))
-    changes.push(:leaves_at(route, MinutePast(minute + rng.below(3))))
-  }
-
-  periods: List<Period?> = [none, :rush, :usual, :usual, :usual, :usual]
-  for detour in Detour.all { changes.push(:detour_period(detour, periods[rng.below(6)])) }
-  Plan {}.after(changes)
-}
-
 // The buses that are drawn in the longer of a card's bars.
 fn larger_sum(tab: BrowserTab, route: Route) -> Int {
   [1, 2].map(it => tab.count(css(".route-{route.number} figure:nth-of-type({it}) .box"))).max()
@@ -307,7 +288,7 @@ fn control_heights(tab: BrowserTab) -> List<F64> {
 test "the line moves no control on its cards, even where one of them is above the other" {
   set_time_limit(120s)
   tab = open_plan(overlapping(19).after([:links(:one_and_three), :leaves_at(:station, 25)]))
-  for width in [320, 390, 730, 1200, 1366] {
+  for width in [320, 390, 730, 1280, 1366] {
     tab.resize(width, 800)
     at_first = control_heights(tab)
     tab.click("Route 1 departure: more")
