@@ -42,6 +42,11 @@ class Tab:
         self.send("Page.navigate", url=address)
         self.wait_for("document.querySelector('.sheet') != null")
 
+    def reload(self):
+        self.evaluate("document.body.replaceChildren()")
+        self.send("Page.reload")
+        self.wait_for("document.querySelector('.sheet') != null")
+
     def press(self, label):
         self.evaluate(f"[...document.querySelectorAll('button')].find(it => it.innerText == '{label}').click()")
 
