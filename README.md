@@ -6,7 +6,7 @@ It's written in Stet, and runs in the browser with no server. Stet's pages are e
 
     stet run --watch    # serves the page, and prints its address
     stet prove --thorough && stet test --thorough --scripts
-    stet release        # writes the site to site/dist
+    stet release        # writes the site to site/dist, which can go in any folder of a host
 
 The tests need Chromium, and the scripts in test/ need Python 3.10 or later.
 
@@ -32,6 +32,7 @@ The owner has settled these:
 - A changing time over the longest wait is allowed. Each pair of routes then says "can't work", and a warning says why.
 - A rider needs the full changing time even if their own bus goes on as the other route.
 - In a high-contrast theme, dark or light, each chosen frequency, rush frequency, link and detour period is plainly marked. The chart's trips, rests and rushes, the minutes in the cards' bars and the samples in the clock's key can all be seen.
+- The same released files work at the top of a host and in any folder, with their icon, and Copy link gives an address in that folder.
 - Undo is shared among tabs. **It has a limit:** if several links open in the same instant, one link's plan may miss the history.
 
 And these, about the rushes:
@@ -106,6 +107,7 @@ These are **only tested**:
 - That the scheduler answers within 3 seconds. The script times its two largest searches in the built site, which take about a fifth of a second.
 - That making up the minutes that a pair of routes is short at noon gives it a connection.
 - Saving, sharing, and undoing across reloads and tabs, and that plans, histories and links from before the rushes still open.
+- That the site works in a folder. A script serves the built files from the top of a host and from two folders, and tries the icon, a reload and a copied link in each.
 - Dragging, from all sides of a mark, and that a drag saves nothing until it's let go. That the clock stays still is tried at four widths, part way down the page and at its foot. The tests' browser has no scroll bars, so those were tried by hand.
 - The council's conditions, and that each of its requests can be met.
 
@@ -124,6 +126,7 @@ How a printout looks, beyond being complete, was checked by eye.
 - A departure keeps its minute when the frequency changes, and is shown as the first of its hour. So :41 shows as 11 on a route that runs every 30 minutes, and as 1 on one that runs every 20.
 - While a mark is held, the wheel does nothing over the clock. The clerk can still scroll in other ways, and the turn is then measured round the clock's new place.
 - In a high-contrast theme, a choice takes the theme's highlight. The routes keep their own colors, as do the map and the clock.
+- A browser keeps one plan and history for each host, so they follow the site to a new folder, and two copies on one host share them.
 - Repeating a message doesn't make it stay longer. Once it has gone, it can come back.
 - The council stamps any plan that the clerk keeps, even one from a link, and neither Undo nor Start over takes a stamp back.
 - No bus leaves at or after the day's end, but those that are out finish their trips.

@@ -1,3 +1,4 @@
+import site
 import widgets/toasts
 import widgets/tooltips
 import ./rules/town { Route }
@@ -13,6 +14,9 @@ import ./views/scoreboard { Scoreboard }
 import ./views/toolbar { Toolbar }
 import ./views/town_card { TownCard }
 import ./views/town_map { TownMap }
+
+// The same files work in any folder, so no address of ours may begin with "/".
+const config = site.Config { base: "./" }
 
 // Every message goes by way of the one function that sees to it that none piles up.
 claim never uses toasts.show except [notices.show]
@@ -32,7 +36,7 @@ view Page() {
     on.keydown.escape={clock_face.cancel_turn()}
   >
     <header class="masthead">
-      <img src="/icon.svg" alt=""/>
+      <img src="icon.svg" alt=""/>
       <hgroup>
         <h1>"Three Routes One Square"</h1>
         <p class="hint">
