@@ -33,7 +33,7 @@ The owner has settled these:
 - A rider needs the full changing time even if their own bus goes on as the other route.
 - In a high-contrast theme, dark or light, each chosen frequency, rush frequency, link and detour period is plainly marked. The chart's trips, rests and rushes, the minutes in the cards' bars and the samples in the clock's key can all be seen.
 - The same released files work at the top of a host and in any folder, with their icon, and Copy link gives an address in that folder.
-- Undo is shared among tabs. **It has a limit:** if several links open in the same instant, one link's plan may miss the history.
+- Undo is shared among tabs. **It has a limit:** if several links open in the same instant, some of the links' plans may miss the history.
 
 And these, about the rushes:
 
