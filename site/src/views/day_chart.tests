@@ -23,6 +23,26 @@ test "the extra bus halves the work of the first, and the chart says why it's ne
   expect tab.attribute(css(".bus-3 .pause:nth-child(2)"), "style") == "left: 8.033%; width: 0.554%;"
 }
 
+test "the chart gives one reason for each pool, in the order of their first routes" {
+  tab = open_tab("/")
+  tab.click("Link All")
+  expect tab.texts(css(".reasons"))
+    == ["Routes 1, 2 and 3 need 3 buses, as A and B are out or resting when the 07:02 is due."]
+
+  tab.click("Route 1 via Clinic")
+  tab.click("Link 2 + 3")
+  expect tab.texts(css(".reasons")) == [
+    "Route 1 needs 2 buses, as A is out or resting when the 07:30 is due. "
+      + "Routes 2 and 3 need 2 buses, as B is out or resting when the 07:02 is due.",
+  ]
+
+  tab.click("Link 1 + 3")
+  expect tab.texts(css(".reasons")) == [
+    "Routes 1 and 3 need 3 buses, as A and B are out or resting when the 07:30 is due. "
+      + "Route 2 needs 1 bus.",
+  ]
+}
+
 test "the rush's extra bus drives only in the rush, and the first has the rest" {
   tab = open_tab("/")
   tab.click("Route 1 every 15 minutes in the rush")

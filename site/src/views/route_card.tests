@@ -22,6 +22,19 @@ test "the clinic's price shows before it's switched on, and is what it then cost
   expect (tab.attribute(css(".route-1 .resting"), "style") else "").starts_with("width: 6.66")
 }
 
+test "a detour that's on says what would be saved if it were off" {
+  tab = open_tab("/")
+  tab.click("Route 1 via Clinic")
+  tab.click("Link 2 + 3")
+  expect tab.texts(css(".route-1 .detour-switch :is(small, .price)")) == ["if off", "−1 bus"]
+}
+
+test "three linked routes each count the buses that they all share" {
+  tab = open_tab("/")
+  tab.click("Link All")
+  expect tab.texts(css(".pool")) == List.filled(3, Text("3 buses shared by all"))
+}
+
 test "a route that runs more often needs more buses" {
   tab = open_tab("/")
   expect tab.texts(css("[aria-label='Route 3 frequency'] .price"))
@@ -241,6 +254,23 @@ test "linked routes' cards all say what the overlap costs them together" {
   tab.click("Route 3 via School: Outside the rush")
   expect tab.texts(css(".pool b")) == ["7 buses", "1 bus", "7 buses"]
   expect overlap_lines(tab) == [costs("2 more buses at 15:25"), "", costs("2 more buses at 15:25")]
+}
+
+test "the line spreads to each route that's linked, with the time at which they all need the bus" {
+  tab = open_plan(Plan {}.after([
+    :rush_headway(:hillside, 10), :leaves_at(:hillside, 29),
+    :detour_period(:hillside_clinic, :usual), :detour_period(:hillside_school, :usual),
+  ]))
+  expect tab.texts(css(".pool b")) == ["1 bus", "4 buses", "1 bus"]
+  expect overlap_lines(tab) == ["", costs("1 more bus at 15:29"), ""]
+
+  shared = costs("1 more bus at 15:30")
+  tab.click("Link 2 + 3")
+  expect tab.texts(css(".pool b")) == ["1 bus", "5 buses", "5 buses"]
+  expect overlap_lines(tab) == ["", shared, shared]
+  tab.click("Link All")
+  expect tab.texts(css(".pool b")) == ["6 buses", "6 buses", "6 buses"]
+  expect overlap_lines(tab) == [shared, shared, shared]
 }
 
 // The buses that are drawn in the longer of a card's bars.

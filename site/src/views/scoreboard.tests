@@ -19,6 +19,29 @@ test "the clinic costs a bus and two connections, and a link wins the bus back" 
   expect tab.count(css(".coach.saved")) == 1
 }
 
+test "the news greets a newcomer, and gives every change that Start over or Undo makes" {
+  tab = open_tab("/")
+  expect tab.texts(css(".news strong")) == ["Every bus meets every other. For now."]
+  for name in [
+    "Route 1 every 60 minutes", "Route 1 every 20 minutes in the rush", "Route 3 via School",
+    "Route 3 via School: Rush only", "Link 2 + 3", "Start over",
+  ] {
+    tab.click(name)
+  }
+
+  expect tab.texts(css(".news > *")) == [
+    "That saves a whole bus.",
+    "No routes are linked. Route 3 skips the school. Route 1 runs every 30 minutes. "
+      + "Route 1 keeps its usual frequency in the rush.",
+  ]
+  tab.click("Undo")
+  expect tab.texts(css(".news > *")) == [
+    "That costs a whole bus.",
+    "Routes 2 + 3 are linked. Route 3 calls at the school only in the rush. "
+      + "Route 1 runs every 60 minutes. Route 1 runs every 20 minutes in the rush.",
+  ]
+}
+
 test "the riders' times and the hours change the totals" {
   tab = open_tab("/")
   for (name, number) in [
