@@ -1,12 +1,15 @@
 // What the rules' tests share.
 import random
 import ./plan { Change, Links, MinutePast, MorningHour, Period, Plan, Rest, RushHours, headways }
+import ./roster { Roster }
 import ./town { Detour, Route }
 
 // The plan without whatever makes it vary.
 pub fn steady(plan: Plan) -> Plan {
   Plan { ..plan, only_in: Map() }.after(Route.all.map(route => Change.rush_headway(route, none)))
 }
+
+pub fn roster_after(changes: [Change]) -> Roster { Roster(Plan {}.after(changes)) }
 
 // Few plans have an overlap, so these lean toward a frequent rush and detours outside it.
 pub fn rushed_plan(edit rng: random.Rng) -> Plan {

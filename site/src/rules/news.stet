@@ -1,5 +1,5 @@
 // Says in words how two plans differ, and what the difference costs.
-import ./plan { Change, Period, Plan, pool_of }
+import ./plan { Change, Period, Plan }
 import ./roster { Roster }
 import ./town { Detour, Route }
 import ./words
@@ -127,29 +127,4 @@ fn minutes_gained(before: Plan, after: Plan, period: Period) -> Int? {
   gained =
     Route.all.map(route => after.cycle_minutes(route, period) - before.cycle_minutes(route, period))
   if gained.any(minutes => minutes < 0) { none } else { gained.sum() }
-}
-
-// Why the plan can't do with fewer buses, in a sentence for each pool of them.
-pub fn reasons_for_fleet(roster: Roster) -> List<Text> {
-  var reasons = List<Text>()
-  for pool in Route.all {
-    routes = Route.all.filter(route => pool_of(roster.plan.links, route) == pool)
-    if routes.is_empty() { continue }
-    pinch = roster.pinch.filter(at => routes.has(roster.trips[at].route))
-    moment = words.time_of_day(roster.busiest_minute(pool) else panic("every route has trips"))
-    numbers = words.listed(routes.map(route => "{route.number}"))
-    subject = if routes.size == 1 { "Route {numbers} needs" } else { "Routes {numbers} need" }
-    if pinch.size == 1 {
-      reasons.push("{subject} 1 bus.")
-      continue
-    }
-
-    busy = words.listed(pinch[..pinch.size - 1].map(at => words.letter(roster.bus_of[at])))
-    verb = if pinch.size == 2 { "is" } else { "are" }
-    reasons.push(
-      "{subject} {pinch.size} buses, as {busy} {verb} out or resting when the {moment} is due."
-    )
-  }
-
-  reasons
 }

@@ -58,14 +58,3 @@ test describe {
   [:afternoon_start(18)]                    => "The afternoon rush starts at 18:00."
   [:afternoon_hours(0)]                     => "The afternoon rush lasts 0 hours."
 }
-
-test "the reason for a bus names the ones that are busy when it's called out" {
-  plan = Plan {}.after([
-    :links(:one_and_two), :detour(:station_school, true), :headway(:station, 20),
-    :rest(:station, 15), :leaves_at(:station, 19),
-  ])
-  expect reasons_for_fleet(Roster(plan)) == [
-    "Routes 1 and 2 need 2 buses, as A is out or resting when the 07:02 is due.",
-    "Route 3 needs 3 buses, as C and D are out or resting when the 07:59 is due.",
-  ]
-}

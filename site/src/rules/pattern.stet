@@ -1,6 +1,6 @@
 // A quick way to count a plan's buses and connections from one hour of it, without a roster. It's
 // only used to search, and no figure on the page comes from it.
-import ./plan { Links, Plan, pool_of }
+import ./plan { Links, Plan, first_in_pool }
 import ./town { Route }
 
 pub data Rhythm { route: Route, leaves_at: Int, headway: Int, driving: Int, cycle: Int }
@@ -23,7 +23,7 @@ fn Rhythm.busy_at(self, minute: Int) -> Int {
 pub fn buses(rhythms: [Rhythm], links: Links) -> Int {
   var peaks = [0; 3]
   for rhythm in rhythms {
-    pool = Int(pool_of(links, rhythm.route))
+    pool = Int(first_in_pool(links, rhythm.route))
     for trip in 0..60 / rhythm.headway {
       minute = rhythm.leaves_at + trip * rhythm.headway
       busy =

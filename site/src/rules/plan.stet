@@ -59,8 +59,8 @@ pub table Links | label: Str {
   all_three     | "All"
 }
 
-// Linked routes share a pool of buses, which is named after the first of them.
-pub table pool_of(links: Links, route: Route) -> Route {
+// Linked routes share a pool of buses. This is the first of those routes.
+pub table first_in_pool(links: Links, route: Route) -> Route {
   :all_three     | _         => :riverside
   :one_and_two   | :hillside => :riverside
   :one_and_three | :station  => :riverside
@@ -68,7 +68,9 @@ pub table pool_of(links: Links, route: Route) -> Route {
   _              | _         => route
 }
 
-pub fn Links.joins(self, a: Route, b: Route) -> Bool { pool_of(self, a) == pool_of(self, b) }
+pub fn Links.joins(self, a: Route, b: Route) -> Bool {
+  first_in_pool(self, a) == first_in_pool(self, b)
+}
 
 claim every a: Route {
   every b: Route {

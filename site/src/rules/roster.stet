@@ -34,7 +34,9 @@ spec fn all_clash(plan: Plan, trips: [Trip], positions: [Size]) -> Bool {
   }
 }
 
-spec fn ready_from(plan: Plan, trip: Trip) -> Int { trip.arrives + plan.service(trip.route).rest }
+pub spec fn ready_from(plan: Plan, trip: Trip) -> Int {
+  trip.arrives + plan.service(trip.route).rest
+}
 
 // The bus that made the trip at `done` has made no other by the time of the trip at `at`.
 spec fn is_latest_before(bus_of: [Bus], done: Int, at: Int) -> Bool {
@@ -186,83 +188,6 @@ pub fn Roster.serves(self, place: Place) -> Bool {
   }
 
   @detours().any(detour => detour.place == place)
-}
-
-// How many buses run this route and those that are linked to it.
-pub fn Roster.pool_size(self, route: Route) -> Size {
-  @pinch.count(at => @plan.links.joins(@trips[at].route, route))
-}
-
-// The minute at which this route and those that are linked to it first need all of their buses.
-pub fn Roster.busiest_minute(self, route: Route) -> Int? {
-  claim (result is none) == (@pool_size(route) == 0)
-
-  // Each of those buses really has a trip that it's making or resting from then.
-  claim every at in @pinch {
-    if result is some(minute) and @plan.links.joins(@trips[at].route, route) {
-      @trips[at].leaves <= minute < ready_from(@plan, @trips[at])
-    }
-  }
-
-  @pinch.filter(at => @plan.links.joins(@trips[at].route, route)).map(at => @trips[at].leaves).max()
-}
-
-// Buses that are only needed because longer trips are still out as a rush starts.
-pub data Overlap { buses: Int, minute: Int }
-
-// What the cards' sums account for: the larger sum of this route, and of each that's linked to it.
-spec fn buses_in_sums(plan: Plan, route: Route) -> Int {
-  Route.all.sum(other => if plan.links.joins(other, route) {
-    max(plan.buses_alone(other, :usual), plan.buses_alone(other, :rush))
-  } else {
-    0
-  })
-}
-
-pub fn Roster.overlap(self, route: Route) -> Overlap? {
-  // No bus is left unexplained, and none is blamed on an overlap that the sums have room for.
-  claim match result {
-    none => @pool_size(route) <= buses_in_sums(@plan, route)
-    some(overlap) =>
-      overlap.buses > 0 and @pool_size(route) == buses_in_sums(@plan, route) + overlap.buses
-  }
-
-  claim if result is some(overlap) { @busiest_minute(route) == overlap.minute }
-
-  var buses: Int = @pool_size(route)
-  for other in Route.all {
-    if @plan.links.joins(other, route) {
-      buses -= max(@plan.buses_alone(other, :usual), @plan.buses_alone(other, :rush))
-    }
-  }
-
-  if buses <= 0 { return none }
-  Overlap { buses, minute: try @busiest_minute(route) }
-}
-
-// Whether a trip's bus is still resting when its route next leaves, with no link to make up for it
-// by saving a bus in that hour.
-pub fn Roster.rests_too_late(self, trip: Trip) -> Bool {
-  due = @trips.first_where(it => it.route == trip.route and it.leaves >= trip.arrives)
-    else return false
-  if due.leaves >= trip.rested(@plan) { return false }
-
-  hour = due.leaves / 60
-  linked = Route.all.filter(route => @plan.links.joins(trip.route, route))
-  @most_busy(linked, hour) == linked.sum(route => @most_busy([route], hour))
-}
-
-// The most buses that are out or resting on these routes at any one minute of the hour.
-fn Roster.most_busy(self, routes: [Route], hour: Int) -> Int {
-  var busy = [0; 60]
-  for trip in @trips {
-    if not routes.has(trip.route) { continue }
-    for minute in max(trip.leaves - hour * 60, 0)..min(trip.rested(@plan) - hour * 60, 60) {
-      busy[minute] += 1
-    }
-  }
-
-  busy.max() else 0
 }
 
 // A bus's trips, in the order that it makes them.

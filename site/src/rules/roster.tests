@@ -1,10 +1,8 @@
-import random
-import ./helpers { rushed_plan, steady }
+import ./helpers { roster_after, steady }
 import ./plan { Change, Period }
+import ./pools { Pool }
 import ./town
 import ./words
-
-fn roster_after(changes: [Change]) -> Roster { Roster(Plan {}.after(changes)) }
 
 test "three extra minutes cost a whole bus" {
   expect roster_after([]).fleet() == 3
@@ -36,40 +34,6 @@ test "a link saves nothing if the other route leaves during the rest" {
 test "every bus has work to do" (plan: Plan) {
   roster = Roster(plan)
   for bus in 0..roster.fleet() { expect roster.bus_of[roster.pinch[bus]] == bus }
-}
-
-test "a route on its own needs a bus for each departure in its cycle" (drawn: Plan, route: Route) {
-  plan = steady(drawn)
-  expect Roster(plan.after([:links(:separate)])).pool_size(route) == plan.buses_alone(route, :usual)
-}
-
-test "a pool's other buses are all busy when its last one is called out" (
-  plan: Plan,
-  route: Route,
-) {
-  roster = Roster(plan)
-  pinch = roster.pinch.map(at => roster.trips[at]).filter(it => plan.links.joins(route, it.route))
-  moment = pinch[pinch.size - 1].leaves
-  for trip in pinch { expect trip.leaves <= moment < trip.rested(plan) }
-}
-
-test "where a card blames an overlap, a longer trip from before the rush really is still out" {
-  var rng = random.new(each(0..10)), overlaps = 0
-  for _ in 0..50 {
-    plan = rushed_plan(edit rng)
-    roster = Roster(plan)
-    for route in Route.all {
-      overlap = roster.overlap(route) else continue
-      still_out = roster.trips
-        .filter(it => it.leaves < overlap.minute < it.rested(plan))
-        .filter(it => plan.links.joins(it.route, route) and plan.period_at(it.leaves) == :usual)
-      expect plan.period_at(overlap.minute) == :rush
-      expect still_out.count(it => plan.can_overlap(it.route)) >= overlap.buses
-      overlaps += 1
-    }
-  }
-
-  expect overlaps > 0
 }
 
 test "the bus that has been ready longest goes first, and a tie goes to the earlier letter" {
@@ -189,7 +153,7 @@ test "the roster agrees with a queue of rested buses at the square" (drawn: Plan
     roster = Roster(plan)
     expect roster.bus_of == sent and roster.fleet() == buses.size
     for route in Route.all {
-      expect roster.pool_size(route) == buses.count(bus => plan.links.joins(bus.route, route))
+      expect Pool(roster, route).buses() == buses.count(bus => plan.links.joins(bus.route, route))
     }
   }
 }
@@ -199,36 +163,6 @@ test "going by letter calls out the same buses for the same trips as taking turn
   (sent, buses) = queue_up(plan, false)
   expect roster.fleet() == buses.size
   for bus in 0..buses.size { expect roster.bus_of.find(bus) == sent.find(bus) }
-}
-
-test "a rest is marked late if its route leaves during it, and no link saves a bus" (
-  drawn: Plan,
-  route: Route,
-) {
-  plan = steady(drawn)
-  roster = Roster(plan)
-  trips = roster.trips.filter(trip => trip.route == route)
-  leaves_during_rest = trips.any(it => trips[0].arrives <= it.leaves < trips[0].rested(plan))
-  is_linked = route.others().any(other => plan.links.joins(route, other))
-  saves_a_bus = is_linked and roster.fleet() < Roster(plan.after([:links(:separate)])).fleet()
-  for trip in trips.filter(it => it.arrives / 60 == 12) {
-    expect roster.rests_too_late(trip) == (leaves_during_rest and not saves_a_bus)
-  }
-}
-
-// The times at which the buses of route 1 leave that then rest too late, from 07:00 to 13:00.
-fn late_rests(changes: [Change]) -> List<Int> {
-  roster = roster_after(changes)
-  late = roster.trips.filter(it => it.route == :riverside and roster.rests_too_late(it))
-  late.map(it => it.leaves - 7 * 60).filter(it => it < 6 * 60)
-}
-
-test "a rest is marked late by its own trip's road, and by what a link saves in its own hour" {
-  expect late_rests([:detour_period(:riverside_clinic, :rush)]) == [0, 30, 60, 90]
-
-  // The link makes up for the clinic at noon, though it saves nothing in the rush.
-  linked: List<Change> = [:detour(:riverside_clinic, true), :links(:one_and_two)]
-  expect late_rests(linked + [:rush_headway(:riverside, 10)]) == List.filled_by(9, i => i * 10)
 }
 
 fn served_after(changes: [Change]) -> List<Place> {

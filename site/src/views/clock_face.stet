@@ -4,6 +4,7 @@ import page
 import ../drawing/dial
 import ../drawing/geometry { Point }
 import ../rules/pairings { Pairing }
+import ../rules/pools
 import ../rules/settings { Setting }
 import ../rules/town { Route }
 import ../rules/trips { Trip }
@@ -149,7 +150,7 @@ view Ring(route: Route) {
     for i, trip in arrivals_on(route) key i {
       <path
         class="rest"
-        class.late={desk.roster.rests_too_late(trip)}
+        class.late={pools.rests_too_late(desk.roster, trip)}
         d={dial.sweep(route, trip.arrives, route, trip.rested(desk.plan))}
       />
     }

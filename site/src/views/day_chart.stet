@@ -1,6 +1,6 @@
 // Each bus's day as a strip of trips and rests.
-import ../rules/news
 import ../rules/plan { Rush }
+import ../rules/pools
 import ../rules/roster { Bus }
 import ../rules/words
 import ../state/desk
@@ -38,7 +38,7 @@ pub view DayChart() {
       if not @rushes.is_empty() { <Rushes/> }
       for bus in 0..desk.roster.fleet() { <Strip bus={bus}/> }
     </div>
-    <p class="reasons">{news.reasons_for_fleet(desk.roster).join(" ")}</p>
+    <p class="reasons">{pools.reasons_for_fleet(desk.roster).join(" ")}</p>
   </section>
 }
 

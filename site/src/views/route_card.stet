@@ -1,6 +1,7 @@
 // One route's settings, with a bar that shows how its minutes turn into buses.
 import icons { Icon }
 import ../rules/plan { Period, headways }
+import ../rules/pools { Pool }
 import ../rules/town { Detour, Route, direct_minutes }
 import ../rules/words
 import ../state/desk
@@ -8,7 +9,8 @@ import ./controls { Choice, Choices, Stepper }
 import ./marks { Price, RouteMark }
 
 pub view RouteCard(route: Route) {
-  live partners = route.others().filter(other => desk.plan.links.joins(route, other))
+  live pool = Pool(desk.roster, route)
+  live partners = @pool.routes.filter(other => other != route)
   live differs_in_rush = desk.plan.service(route).rush_headway is not none
     or desk.plan.cycle_minutes(route, :rush) != desk.plan.cycle_minutes(route, :usual)
 
@@ -18,7 +20,7 @@ pub view RouteCard(route: Route) {
     <header>
       <h2><RouteMark route={route}/>" {route.title}"</h2>
       <p class="pool">
-        <b>{words.buses(desk.roster.pool_size(route))}</b>
+        <b>{words.buses(@pool.buses())}</b>
         match @partners {
           [] => {}
           [partner] => " shared with {partner.number}"
@@ -52,17 +54,17 @@ pub view RouteCard(route: Route) {
     if @differs_in_rush {
       <CycleBar route={route} period={:rush} is_linked={not @partners.is_empty()}/>
     }
-    <OverlapLine route={route} partners={@partners}/>
+    <OverlapLine route={route} pool={@pool}/>
   </section>
 }
 
-view OverlapLine(route: Route, partners: [Route]) {
+view OverlapLine(route: Route, pool: Pool) {
   // Linked cards get the line together. In a narrow window one is above another, so it keeps room
   // for the line, which would otherwise push the lower card's buttons about.
-  keeps_room = partners.any(other => other.number > route.number)
-    and (desk.plan.can_overlap(route) or partners.any(other => desk.plan.can_overlap(other)))
+  keeps_room = pool.routes.any(it => it.number > route.number)
+    and pool.routes.any(it => desk.plan.can_overlap(it))
 
-  if desk.roster.overlap(route) is some(overlap) {
+  if pool.overlap() is some(overlap) {
     cost = overlap.buses.with_noun("more bus", "more buses")
     <p class="hint overlap">
       "Longer trips overlap the start of the rush, which costs {cost} at {words.time_of_day(overlap.minute)}."
