@@ -1,7 +1,6 @@
 // Which bus makes each trip.
 import ./plan { Plan }
 import ./trips { Trip, are_in_order, is_called_for, trips_of }
-import ./town { Detour, Place, Route }
 
 // Buses are numbered from 0, in the order that they first leave the square.
 pub type Bus = Size
@@ -172,23 +171,6 @@ fn readiest(plan: Plan, trips: [Trip], latest: [Size], next: Trip) -> Bus? {
 }
 
 pub fn Roster.fleet(self) -> Size { @pinch.size }
-
-// The detours that some trip takes. One that's for the rush only has none if the day has no rush.
-pub fn Roster.detours(self) -> List<Detour> {
-  claim every detour: Detour {
-    result.has(detour) == any trip in @trips { trip.takes(@plan, detour) }
-  }
-
-  Detour.all.filter(detour => @trips.any(trip => trip.takes(@plan, detour)))
-}
-
-pub fn Roster.serves(self, place: Place) -> Bool {
-  claim result == any detour: Detour {
-    detour.place == place and any trip in @trips { trip.takes(@plan, detour) }
-  }
-
-  @detours().any(detour => detour.place == place)
-}
 
 // A bus's trips, in the order that it makes them.
 pub fn Roster.day_of(self, bus: Bus) -> List<Trip> {

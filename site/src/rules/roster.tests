@@ -1,7 +1,7 @@
 import ./helpers { roster_after, steady }
 import ./plan { Change, Period }
 import ./pools { Pool }
-import ./town
+import ./town { Route }
 import ./words
 
 test "three extra minutes cost a whole bus" {
@@ -163,20 +163,4 @@ test "going by letter calls out the same buses for the same trips as taking turn
   (sent, buses) = queue_up(plan, false)
   expect roster.fleet() == buses.size
   for bus in 0..buses.size { expect roster.bus_of.find(bus) == sent.find(bus) }
-}
-
-fn served_after(changes: [Change]) -> List<Place> {
-  roster = roster_after(changes)
-  Place.all.filter(place => roster.serves(place))
-}
-
-test "a place is served if any trip calls there" {
-  expect served_after([:detour(:hillside_clinic, true), :detour(:hillside_school, true)])
-    == [Place.clinic, Place.school]
-
-  part_day: List<Change> = [
-    :detour_period(:hillside_clinic, :usual), :detour_period(:hillside_school, :rush),
-  ]
-  expect served_after(part_day + [:first_hour(9)]) == [Place.clinic, Place.school]
-  expect served_after(part_day + [:first_hour(9), :afternoon_hours(0)]) == [Place.clinic]
 }

@@ -1,4 +1,5 @@
 // What's printed: a timetable for each route, and a day for each bus.
+import ./places { detours_taken }
 import ./plan { Plan }
 import ./roster { Bus, Roster }
 import ./town { Detour, Route, Stop }
@@ -28,7 +29,7 @@ fn halts_of(roster: Roster, route: Route) -> List<Halt> {
       == any trip in roster.trips { trip.route == route and trip.takes(roster.plan, detour) }
   }
 
-  calls = calls_of(route, roster.detours())
+  calls = calls_of(route, detours_taken(roster))
   calls[1..calls.size - 1].map(call => call.halt)
 }
 

@@ -1,5 +1,6 @@
 // The totals, and what the latest change did to them. It stays in sight as the page scrolls.
 import ../rules/news
+import ../rules/places
 import ../rules/plan { Plan }
 import ../rules/roster { Roster }
 import ../rules/town { Place }
@@ -44,7 +45,9 @@ pub view Scoreboard() {
       }
       <div>
         <dt>"places served"</dt>
-        <dd>"{Place.all.count(place => desk.roster.serves(place))} of {Place.all.size}"</dd>
+        <dd>
+          "{Place.all.count(place => places.is_served(desk.roster, place))} of {Place.all.size}"
+        </dd>
       </div>
       <div><dt>"trips a day"</dt><dd>"{desk.roster.trips.size}"</dd></div>
     </dl>

@@ -2,6 +2,7 @@
 import icons { Icon }
 import ../drawing/geometry { rounded_path }
 import ../drawing/streets
+import ../rules/places
 import ../rules/town { Detour, Place, Route }
 import ../rules/trips { calls_of }
 import ../state/desk
@@ -91,7 +92,7 @@ view PlaceSign(place: Place) {
 
   <g
     class="place"
-    class.served={desk.roster.serves(place)}
+    class.served={places.is_served(desk.roster, place)}
     transform="translate({streets.place_point(place).pair()})"
   >
     <rect x="-18" y="-18" width="36" height="36" rx="9"/>
