@@ -1,6 +1,6 @@
 import test_tabs { css, open_tab }
 import ../rules/plan { Plan }
-import ./helpers { open_plan, peakiest_plan, set_clock }
+import ./helpers { enter, messages, open_plan, peakiest_plan, set_clock }
 
 with test_tabs
 
@@ -33,6 +33,19 @@ test "advice that can't make every connection says how many it makes" {
   expect tab.texts(css(".fleet, .scoreboard dd"))[..2] == ["3 buses", "8 of 10"]
 }
 
+test "advice that meets a request earns its stamp" {
+  tab = open_tab("/")
+  for number in 1..=3 { tab.click("Route {number} every 20 minutes") }
+  tab.click("Find a better plan")
+  expect tab.texts(css(".suggestion p > *")) == [
+    "5 buses, 15 of 18 connections",
+    "Routes 1 + 2 are linked. Route 2 leaves at :09. Route 3 leaves at :14.",
+  ]
+  tab.click("Use 5 buses, 15 of 18 connections")
+  expect messages(tab) == ["The council approves: Every twenty minutes."]
+  expect tab.texts(css(".tally")) == ["1 of 5 approved"]
+}
+
 const daily_note = "The plan varies, so it counts connections a day."
 
 test "a plan that doesn't vary is advised by noon, whatever the clock shows" {
@@ -53,6 +66,20 @@ test "a plan that varies is advised by the day, and the council isn't satisfied 
   expect tab.is_checked("Route 3 via School: Rush only") and tab.count(css(".stamp")) == 0
   expect tab.texts(css(".school li:not(.met)"))
     == ["Not yet: All routes every 30 min, with a bus to the school"]
+}
+
+test "the cheapest plan comes before the best connected one, and each has its own changes" {
+  tab = open_tab("/")
+  tab.click("Route 1 via Clinic")
+  tab.click("Route 1 every 15 minutes in the rush")
+  enter(tab, "Longest wait", "5")
+  tab.click("Find a better plan")
+  expect tab.texts(css(".suggestion p > *")) == [
+    "4 buses, 54 of 160 connections a day",
+    "All three routes are linked. Route 1 leaves at :27. Route 2 leaves at :14.",
+    "5 buses, 94 of 160 connections a day",
+    "Route 1 leaves at :26. Route 3 leaves at :28.",
+  ]
 }
 
 test "the largest search has a cheapest plan and a best connected one" {
