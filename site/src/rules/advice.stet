@@ -1,8 +1,8 @@
 // Tries every way to link and time the routes, to find a plan that's better than the clerk's.
-import ./pattern { Rhythm }
+import ./day_counts { DayCounts }
+import ./hour_counts { Rhythm }
 import ./plan { Change, Links, MinutePast, Plan, is_same_service, only_links_and_times }
 import ./roster { Roster }
-import ./timings { Timings }
 import ./town { Route }
 import ./transfers { Transfer, daily_transfers, hourly_transfers }
 
@@ -13,6 +13,7 @@ pub fn counted_transfers(roster: Roster) -> List<Transfer> {
   if roster.plan.varies() { daily_transfers(roster) } else { hourly_transfers(roster) }
 }
 
+// The fleet, and how many of those changes connect. The council's `noon_score` always goes by noon.
 pub fn score_of(plan: Plan) -> Score {
   roster = Roster(plan)
   Score { buses: roster.fleet(), connections: counted_transfers(roster).count(it => it.connects()) }
@@ -61,16 +62,16 @@ pub fn suggestions(plan: Plan) -> List<Suggestion> {
 fn search_hour(plan: Plan, aim: Aim) -> List<Change> {
   claim only_links_and_times(result)
 
-  rhythms = pattern.rhythms_of(plan)
+  rhythms = hour_counts.rhythms_of(plan)
   var best = List<Change>(), best_rank: ((Int, Int), Int, Int) = (aim.rank(score_of(plan)), 0, 0)
   for second in turns(rhythms[1]) {
     for third in turns(rhythms[2]) {
       shifts = gentlest([0, second, third])
       moved =
         List.filled_by(3, i => Rhythm { ..rhythms[i], leaves_at: rhythms[i].leaves_at + shifts[i] })
-      connections = pattern.connections(moved, plan)
+      connections = hour_counts.connections(moved, plan)
       for links in Links.all {
-        score = Score { buses: pattern.buses(moved, links), connections }
+        score = Score { buses: hour_counts.buses(moved, links), connections }
         change_count: Int = shifts.count(it => it != 0) + if links == plan.links { 0 } else { 1 }
         rank = (aim.rank(score), change_count, shifts.sum(it => it.abs()))
         if rank < best_rank {
@@ -88,27 +89,27 @@ fn search_hour(plan: Plan, aim: Aim) -> List<Change> {
 fn search_day(plan: Plan, aim: Aim) -> List<Change> {
   claim only_links_and_times(result)
 
-  timings = Timings(plan)
+  counts = DayCounts(plan)
   var best = List<Change>(), best_rank: ((Int, Int), Int, Int) = (aim.rank(score_of(plan)), 0, 0)
   (ones, twos, threes) =
     (distances(plan, :riverside), distances(plan, :hillside), distances(plan, :station))
   for one, first in ones {
     for two, second in twos {
       for three, third in threes {
-        connections = timings.connections(one, two, three)
+        connections = counts.connections(one, two, three)
         moves = min(first, 1) + min(second, 1) + min(third, 1)
         distance = first + second + third
 
         // Most timings can't win even with one bus, or with all three routes linked, which is the
         // fewest that any links need.
         if (aim.rank(Score { buses: 1, connections }), moves, distance) >= best_rank { continue }
-        fewest = timings.buses(one, two, three, :all_three)
+        fewest = counts.buses(one, two, three, :all_three)
         if (aim.rank(Score { buses: fewest, connections }), moves, distance) >= best_rank {
           continue
         }
 
         for links in Links.all {
-          score = Score { buses: timings.buses(one, two, three, links), connections }
+          score = Score { buses: counts.buses(one, two, three, links), connections }
           rank = (aim.rank(score), moves + if links == plan.links { 0 } else { 1 }, distance)
           if rank < best_rank {
             (best, best_rank) = (changes_to(plan, links, [one, two, three]), rank)

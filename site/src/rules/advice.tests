@@ -4,10 +4,10 @@ import ./town { Detour }
 
 test "the quick count of an hour agrees with the roster" (drawn: Plan) {
   plan = steady(drawn)
-  rhythms = pattern.rhythms_of(plan)
+  rhythms = hour_counts.rhythms_of(plan)
   expect score_of(plan) == Score {
-    buses: pattern.buses(rhythms, plan.links),
-    connections: pattern.connections(rhythms, plan),
+    buses: hour_counts.buses(rhythms, plan.links),
+    connections: hour_counts.connections(rhythms, plan),
   }
 }
 
@@ -30,14 +30,14 @@ test "if route 1 is the one that's out of step, it alone is moved" {
 // The score of every way to link and time the routes. Moving all three together changes nothing,
 // so route 3 stays where it is.
 fn every_score(plan: Plan) -> List<Score> {
-  var scores = List<Score>(), rhythms = pattern.rhythms_of(plan)
+  var scores = List<Score>(), rhythms = hour_counts.rhythms_of(plan)
   for first in 0..plan.service(:riverside).headway {
     for second in 0..plan.service(:hillside).headway {
       rhythms[0].leaves_at = first
       rhythms[1].leaves_at = second
-      connections = pattern.connections(rhythms, plan)
+      connections = hour_counts.connections(rhythms, plan)
       for links in Links.all {
-        scores.push(Score { buses: pattern.buses(rhythms, links), connections })
+        scores.push(Score { buses: hour_counts.buses(rhythms, links), connections })
       }
     }
   }
@@ -63,13 +63,13 @@ fn best_of(scores: [Score], now: Score) -> List<Score> {
 
 test "the quick count of a day agrees with the roster" (plan: Plan, minutes: [MinutePast; 3]) {
   set_time_limit(120s)
-  timings = Timings(plan)
+  counts = DayCounts(plan)
   moved = plan.after(Route.all.map(route => Change.leaves_at(route, minutes[Int(route)])))
   [one, two, three] = moved.services.map(it => it.first_minute())[..] else panic("three routes")
-  expect timings.connections(one, two, three)
+  expect counts.connections(one, two, three)
     == daily_transfers(Roster(moved)).count(it => it.connects())
   for links in Links.all {
-    expect timings.buses(one, two, three, links) == Roster(moved.after([:links(links)])).fleet()
+    expect counts.buses(one, two, three, links) == Roster(moved.after([:links(links)])).fleet()
   }
 }
 
@@ -78,7 +78,7 @@ data Option { score: Score, changes: Int }
 
 // Every way to link and time the routes of a plan that varies.
 fn every_option(plan: Plan) -> List<Option> {
-  timings = Timings(plan)
+  counts = DayCounts(plan)
   var options = List<Option>()
   for one in 0..plan.services[0].headway {
     for two in 0..plan.services[1].headway {
@@ -88,9 +88,9 @@ fn every_option(plan: Plan) -> List<Option> {
           if minute != plan.services[i].first_minute() { moves += 1 }
         }
 
-        connections = timings.connections(one, two, three)
+        connections = counts.connections(one, two, three)
         for links in Links.all {
-          score = Score { buses: timings.buses(one, two, three, links), connections }
+          score = Score { buses: counts.buses(one, two, three, links), connections }
           options.push(Option { score, changes: moves + if links == plan.links { 0 } else { 1 } })
         }
       }

@@ -27,7 +27,7 @@ fn Request.places(self) -> List<Place> {
 }
 
 // The council counts the whole fleet, but only noon's connections.
-pub fn score_of(plan: Plan) -> Score {
+pub fn noon_score(plan: Plan) -> Score {
   roster = Roster(plan)
   Score { buses: roster.fleet(), connections: hourly_transfers(roster).count(it => it.connects()) }
 }

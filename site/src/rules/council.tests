@@ -3,7 +3,7 @@ import ./town { Route }
 
 fn met_by(changes: [Change]) -> List<Request> {
   plan = Plan {}.after(changes)
-  Request.all.filter(request => request.is_met(plan, score_of(plan)))
+  Request.all.filter(request => request.is_met(plan, noon_score(plan)))
 }
 
 test "every request can be met, and none is at the start" {
@@ -55,7 +55,7 @@ test "a rush frequency or a part-day detour meets no request" {
 
 test "the council counts the rush's buses, and not its connections" {
   school = Change.detour(:hillside_school, true)
-  expect score_of(Plan {}.after([school, :rush_headway(:riverside, 15)]))
+  expect noon_score(Plan {}.after([school, :rush_headway(:riverside, 15)]))
     == Score { buses: 4, connections: 12 }
   expect met_by([school, :rush_headway(:riverside, 15)]).is_empty()
   expect met_by([school, :detour_period(:station_supermarket, :rush)]) == [Request.school]

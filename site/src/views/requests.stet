@@ -6,8 +6,8 @@ import ../state/desk
 import ../state/notices
 
 live stamps = storage.slot("stamps", Set<Request>())
-live score = council.score_of(desk.plan)
-live kept_score = council.score_of(desk.kept_plan)
+live score = council.noon_score(desk.plan)
+live kept_score = council.noon_score(desk.kept_plan)
 live met_now = Request.all.filter(request => request.is_met(desk.kept_plan, @kept_score))
 
 task award_stamps {

@@ -3,6 +3,7 @@
 import ./plan { Links, Plan, first_in_pool }
 import ./town { Route }
 
+// How a route runs in every hour of a plan that doesn't vary. Its `cycle` is a trip and its rest.
 pub data Rhythm { route: Route, leaves_at: Int, headway: Int, driving: Int, cycle: Int }
 
 pub fn rhythms_of(plan: Plan) -> List<Rhythm> {

@@ -9,38 +9,38 @@ const minutes_a_day = 24 * 60
 
 // One route's day. For each minute, `busy` has how many of its buses are out or resting, and
 // `can_board` whether a rider who arrives then on another route connects with this one.
-type Timing {
+type RouteDay {
   departures: List<Int> = [],
   arrivals: List<Int> = [],
   busy: List<Int> = List.filled(minutes_a_day, 0),
   can_board: List<Bool> = List.filled(minutes_a_day, false),
 }
 
-const no_trips = Timing {}
+const no_trips = RouteDay {}
 
-fn Timing.new(plan: Plan, route: Route) -> Timing {
-  var timing = Timing {}
+fn RouteDay.new(plan: Plan, route: Route) -> RouteDay {
+  var day = RouteDay {}
   for trip in trips_of(plan).filter(it => it.route == route) {
-    timing.departures.push(trip.leaves)
-    timing.arrivals.push(trip.arrives)
-    for minute in trip.leaves..trip.rested(plan) { timing.busy[minute] += 1 }
+    day.departures.push(trip.leaves)
+    day.arrivals.push(trip.arrives)
+    for minute in trip.leaves..trip.rested(plan) { day.busy[minute] += 1 }
     for wait in plan.changing_time..=plan.longest_wait {
-      timing.can_board[trip.leaves - wait] = true
+      day.can_board[trip.leaves - wait] = true
     }
   }
 
-  timing
+  day
 }
 
 // A route's day for each minute at which it could first leave.
-fn timings_of(plan: Plan, route: Route) -> List<Timing> {
+fn days_of(plan: Plan, route: Route) -> List<RouteDay> {
   List.filled_by(plan.service(route).headway, minute => {
-    Timing(plan.after([:leaves_at(route, MinutePast(minute))]), route)
+    RouteDay(plan.after([:leaves_at(route, MinutePast(minute))]), route)
   })
 }
 
 // The connections both ways between two routes, by the first one's minute and then the second's.
-fn connections_between(firsts: [Timing], seconds: [Timing]) -> List<List<Int>> {
+fn connections_between(firsts: [RouteDay], seconds: [RouteDay]) -> List<List<Int>> {
   firsts.map(a => seconds.map(b => {
     a.arrivals.count(minute => b.can_board[minute])
       + b.arrivals.count(minute => a.can_board[minute])
@@ -48,7 +48,7 @@ fn connections_between(firsts: [Timing], seconds: [Timing]) -> List<List<Int>> {
 }
 
 // Linked routes need as many buses as are ever busy at once, which is as one of them leaves.
-fn most_busy(a: Timing, b: Timing, c: Timing) -> Int {
+fn most_busy(a: RouteDay, b: RouteDay, c: RouteDay) -> Int {
   var most = 0
   for at in a.departures { most = max(most, a.busy[at] + b.busy[at] + c.busy[at]) }
   for at in b.departures { most = max(most, a.busy[at] + b.busy[at] + c.busy[at]) }
@@ -56,20 +56,21 @@ fn most_busy(a: Timing, b: Timing, c: Timing) -> Int {
   most
 }
 
-pub type Timings {
-  ones: List<Timing>,
-  twos: List<Timing>,
-  threes: List<Timing>,
+// Each route's day by its first minute, and the connections between each pair of those days.
+pub type DayCounts {
+  ones: List<RouteDay>,
+  twos: List<RouteDay>,
+  threes: List<RouteDay>,
   one_and_two: List<List<Int>>,
   one_and_three: List<List<Int>>,
   two_and_three: List<List<Int>>,
 }
 
-pub fn Timings.new(plan: Plan) -> Timings {
-  ones = timings_of(plan, :riverside)
-  twos = timings_of(plan, :hillside)
-  threes = timings_of(plan, :station)
-  Timings {
+pub fn DayCounts.new(plan: Plan) -> DayCounts {
+  ones = days_of(plan, :riverside)
+  twos = days_of(plan, :hillside)
+  threes = days_of(plan, :station)
+  DayCounts {
     one_and_two: connections_between(ones, twos),
     one_and_three: connections_between(ones, threes),
     two_and_three: connections_between(twos, threes),
@@ -80,11 +81,11 @@ pub fn Timings.new(plan: Plan) -> Timings {
 }
 
 // These two take the first minute of each of the three routes.
-pub fn Timings.connections(self, one: Int, two: Int, three: Int) -> Int {
+pub fn DayCounts.connections(self, one: Int, two: Int, three: Int) -> Int {
   @one_and_two[one][two] + @one_and_three[one][three] + @two_and_three[two][three]
 }
 
-pub fn Timings.buses(self, one: Int, two: Int, three: Int, links: Links) -> Int {
+pub fn DayCounts.buses(self, one: Int, two: Int, three: Int, links: Links) -> Int {
   a = @ones[one]
   b = @twos[two]
   c = @threes[three]
