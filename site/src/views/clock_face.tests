@@ -88,6 +88,27 @@ test "Escape calls off a drag" {
   expect tab.value("Route 2 departure") == "2" and tab.is_disabled("Undo")
 }
 
+test "a mark that's let go outside the clock has moved as far as it was turned" {
+  tab = open_tab("/")
+  tab.resize(1366, 768)
+  (face, council) = (tab.bounding_box(css(".dial")), tab.bounding_box(css(".requests")))
+  tab.hover(css(".route-3 .departure", text: "00"))
+  tab.pointer_down()
+  point_in_window(tab, council.x + council.width / 2.0, face.y + face.height / 2.0)
+  tab.pointer_up()
+  expect tab.value("Route 3 departure") == "15" and tab.is_enabled("Undo")
+}
+
+test "the page fits a narrower window again, once a drag has been let go or called off" {
+  tab = open_tab("/")
+  tab.resize(1366, 768)
+  start_turning(tab)
+  if each(false, true) { tab.press("escape") }
+  tab.pointer_up()
+  tab.resize(390, 768)
+  expect not tab.overflows_horizontally(css("html"))
+}
+
 test "a finger can drag a departure too" {
   tab = test_tabs.open_blank_tab()
   tab.add_touch_screen()
