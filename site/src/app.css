@@ -1,8 +1,5 @@
 .page { max-width: 1560px; margin: 0 auto; padding: 14px 20px 48px; }
 
-/* A browser would scroll the clock away during a drag, to keep some other part of the page still. */
-html:has(.held), body:has(.held) { overflow-anchor: none; }
-
 .masthead { display: flex; flex-wrap: wrap; align-items: center; gap: 8px 12px; margin-bottom: 12px; }
 .masthead img { width: 44px; height: 44px; }
 .masthead hgroup { flex: 1 1 240px; }

@@ -5,6 +5,7 @@ import ./rules/town { Route }
 import ./state/notices
 import ./views/clock_face { ClockFace }
 import ./views/day_chart { DayChart }
+import ./views/drag
 import ./views/paperwork { BusDays, Timetables }
 import ./views/requests { Requests }
 import ./views/route_card { RouteCard }
@@ -23,18 +24,7 @@ claim never uses toasts.show except [notices.show]
 claim never uses toasts.show_with_button
 
 view Page() {
-  // The panels grow and shrink during a drag, and the clock has to stay still. It would move if the
-  // page's foot came up into the window, or if a scroll bar came or went.
-  live frame = clock_face.held_frame
-
-  <div
-    class="page"
-    class.held={@frame is not none}
-    style.min-height={if @frame is some(box) { "{box.height}px" } else { "" }}
-    style.width={if @frame is some(box) { "{box.width}px" } else { "" }}
-    style.margin-left={if @frame is some(box) { "{box.x}px" } else { "" }}
-    on.keydown.escape={clock_face.cancel_turn()}
-  >
+  <drag.Frame class="page">
     <header class="masthead">
       <img src="icon.svg" alt=""/>
       <hgroup>
@@ -62,5 +52,5 @@ view Page() {
     </main>
     <toasts.ToastList/>
     <tooltips.Tooltips/>
-  </div>
+  </drag.Frame>
 }

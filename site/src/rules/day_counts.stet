@@ -24,9 +24,7 @@ fn RouteDay.new(plan: Plan, route: Route) -> RouteDay {
     day.departures.push(trip.leaves)
     day.arrivals.push(trip.arrives)
     for minute in trip.leaves..trip.rested(plan) { day.busy[minute] += 1 }
-    for wait in plan.changing_time..=plan.longest_wait {
-      day.can_board[trip.leaves - wait] = true
-    }
+    for wait in plan.changing_time..=plan.longest_wait { day.can_board[trip.leaves - wait] = true }
   }
 
   day

@@ -4,12 +4,13 @@ import ../rules/history { History }
 import ../rules/plan { Change, Plan }
 import ../rules/roster { Roster }
 
-live saved = storage.slot("plan", Plan {}, on.outside_change: @last_saved = none)
+live saved = storage.slot("plan", Plan {}, on.outside_change: @before_last_save = none)
 
 // Every tab has the same plan, so they all have the same history, and it lasts as long.
 live steps = storage.slot("history", History())
 
-var last_saved: Plan? = none
+// The plan that this tab last saved over, unless another tab has saved one since.
+var before_last_save: Plan? = none
 
 // A change that shows while something is being dragged, and isn't saved until it's let go.
 var draft: Change? = none
@@ -19,7 +20,7 @@ pub live kept_plan = @saved.value
 pub live plan = if @draft is some(change) { @kept_plan.after([change]) } else { @kept_plan }
 
 // The plan as it was before the latest change, if there has been one since the page opened.
-pub live previous: Plan? = if @plan != @kept_plan { @kept_plan } else { @last_saved }
+pub live previous: Plan? = if @plan != @kept_plan { @kept_plan } else { @before_last_save }
 
 pub live roster = Roster(@plan)
 pub live can_undo = @steps.value.can_undo()
@@ -58,7 +59,7 @@ pub fn step_forward() {
 }
 
 fn save(next: Plan) {
-  @last_saved = @saved.value
+  @before_last_save = @saved.value
   @saved.set(next)
 }
 

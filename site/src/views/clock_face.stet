@@ -1,63 +1,19 @@
 // An hour at the square, with a ring for each route and a thread for each connection.
 import icons { Icon }
-import page
 import ../drawing/dial
-import ../drawing/geometry { Point }
 import ../rules/pairings { Pairing }
 import ../rules/pools
-import ../rules/settings { Setting }
 import ../rules/town { Route }
 import ../rules/trips { Trip }
 import ../rules/words
 import ../state/clock
 import ../state/desk
 import ../state/playback
+import ./drag
 import ./marks { RouteMark }
 
 // The pairing whose threads stand out, because the pointer is on it.
 var spotlight: Pairing? = none
-
-data Grip { route: Route, pointer: Int, start: Point, frame: page.Rect }
-
-// The ring that's being turned, the pointer that has hold of it, and where that took hold.
-var grip: Grip? = none
-
-// The box that the page had when a mark was taken hold of, for as long as it's held.
-pub live held_frame: page.Rect? = @grip?.frame
-
-// Where the pointer is, in pixels from the middle of the clock.
-fn pointed_at(event: PointerEvent) -> Point {
-  face = page.rect(".dial") else panic("the clock is always drawn")
-  Point {
-    x: event.client_x - face.x - face.width / 2.0,
-    y: event.client_y - face.y - face.height / 2.0,
-  }
-}
-
-fn take_hold(route: Route, event: PointerEvent) {
-  if @grip is none and event.button == 0 {
-    frame = page.rect(".page") else panic("the page is always drawn")
-    @grip = Grip { route, pointer: event.id, start: pointed_at(event), frame }
-  }
-}
-
-fn turn(event: PointerEvent) {
-  held = @grip else return
-  if held.pointer != event.id { return }
-  minutes = dial.minutes_turned(held.start, pointed_at(event))
-  desk.preview(Setting.leaves_at(held.route).step(desk.kept_plan, minutes))
-}
-
-fn let_go(event: PointerEvent) {
-  if @grip?.pointer != event.id { return }
-  @grip = none
-  desk.keep_preview()
-}
-
-pub fn cancel_turn() {
-  @grip = none
-  desk.preview(none)
-}
 
 pub view ClockFace() {
   <section class="panel clock-face">
@@ -66,22 +22,18 @@ pub view ClockFace() {
       <HourPicker/>
       <p class="hint">"Drag a departure to move it."</p>
     </header>
-    <svg
+    <drag.Surface
       class="dial"
       viewBox="-240 -240 480 480"
       role="img"
       aria-label="Arrivals, departures and connections round the clock"
-      on.pointermove={turn(event)}
-      on.pointerup={let_go(event)}
-      on.pointercancel={cancel_turn()}
-      on.wheel={if @grip is not none { event.prevent_default() }}
     >
       <Rim/>
       for route in Route.all { <Ring route={route}/> }
       <Hand/>
       <Threads/>
       for route in Route.all { <Markers route={route}/> }
-    </svg>
+    </drag.Surface>
     <ul class="key hint">
       <li class="arrives">"arrives"</li>
       <li class="rests">"rests"</li>
@@ -169,8 +121,6 @@ view Threads() {
   }
 }
 
-// Browsers ignore `touch-action` on a part of an SVG, so a departure stops the scroll itself. The
-// rest of the clock still scrolls the page.
 view Markers(route: Route) {
   live departures =
     desk.roster.trips.filter(it => it.route == route and it.leaves / 60 == clock.hour)
@@ -183,16 +133,14 @@ view Markers(route: Route) {
       </g>
     }
     for i, trip in @departures key i {
-      <g
+      <drag.Handle
+        route={route}
         class="departure"
-        on.pointerdown={take_hold(route, event)}
-        on.pointermove={}
-        on.touchstart.prevent={}
         transform="translate({dial.on_ring(route, trip.leaves).pair()})"
       >
         <circle r="15"/>
         <text>{(trip.leaves % 60).zero_pad(2)}</text>
-      </g>
+      </drag.Handle>
     }
   </g>
 }
