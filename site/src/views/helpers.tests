@@ -20,6 +20,10 @@ pub fn enter(tab: BrowserTab, field: Str, text: Str) {
 // What the toasts say, newest first.
 pub fn messages(tab: BrowserTab) -> List<Text> { tab.texts(css(".toast > span")) }
 
+pub fn all_stored(tab: BrowserTab) -> List<(Text, Text?)> {
+  tab.stored_keys(:local).sorted().map(key => (key, tab.stored(:local, key)))
+}
+
 // No two routes have a setting in common, and none is as it was at first. So a view that reads the
 // wrong route or the wrong setting shows a wrong figure. The routes drive for 29, 27 and 28
 // minutes.

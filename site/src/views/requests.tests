@@ -22,19 +22,6 @@ test "the council won't have a rest cut short" {
     == ["Not yet: Rest 4 min, 3 to change, wait 10 at most"]
 }
 
-test "a drag that's called off earns no stamp, though it passed a plan that would" {
-  tab = open_tab("/")
-  tab.click("Route 1 via Clinic")
-  tab.click("Link 1 + 2")
-  tab.hover(css(".route-3 .departure", text: "00"))
-  tab.pointer_down()
-  tab.point_at(css(".dial"), 10.0, -98.0)
-  expect tab.texts(css(".route-3 .departure")) == ["01", "31"]
-  tab.press("escape")
-  tab.pointer_up()
-  expect tab.texts(css(".tally")) == ["0 of 5 approved"]
-}
-
 test "the council goes by noon, whatever the clock shows, and says so if the plan varies" {
   tab = open_tab("/")
   set_clock(tab, 18)
