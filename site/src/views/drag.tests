@@ -1,11 +1,51 @@
 import json
 import math { pi }
 import random
-import test_tabs { BrowserTab, css, open_blank_tab, open_tab }
+import test_tabs { BoundingBox, BrowserTab, css, open_blank_tab, open_tab }
 import ../rules/plan { MinutePast, Plan }
 import ./helpers { all_stored, open_plan, set_clock, uneven_plan }
 
 with test_tabs
+
+// The mouse, while it holds a mark. `face` is where the clock was at the press, and `start` is the
+// point that was pressed, in the clock's own units.
+data Mouse { tab: BrowserTab, face: BoundingBox, start: Point }
+
+const dead_center = Point { x: 0.0, y: 0.0 }
+
+// Presses a route's mark, this far `aside` from its middle. `tab.pointer_up()` lets it go.
+fn hold_mark(tab: BrowserTab, route: Route, minute: Int, aside: Point = dead_center) -> Mouse {
+  middle = dial.on_ring(route, minute)
+  mark = css(".route-{route.number} .departure", text: minute.zero_pad(2))
+  expect tab.attribute(mark, "transform") == "translate({middle.pair()})"
+
+  start = Point { x: middle.x + aside.x, y: middle.y + aside.y }
+  mouse = Mouse { tab, face: tab.bounding_box(css(".dial")), start }
+  mouse.move_to(start)
+  tab.pointer_down()
+  expect tab.bounding_box(css(".dial")) == mouse.face
+  mouse
+}
+
+// This goes to a pixel of the window, as a hand would that expects the clock to stay where it was.
+fn Mouse.move_to(self, point: Point) {
+  (whole, scale) = (@tab.bounding_box(css("html")), @face.width / 480.0)
+  @tab.point_at(
+    css("html"),
+    @face.x + (240.0 + point.x) * scale - whole.x,
+    @face.y + (240.0 + point.y) * scale - whole.y,
+  )
+  expect @tab.bounding_box(css(".dial")) == @face
+}
+
+// Goes to each of these angles from the press, at `reach` times its distance from the clock's
+// middle.
+fn Mouse.turn(self, degrees: [F64], reach: F64 = 1.0) {
+  for angle in degrees {
+    point = turned(@start, angle)
+    @move_to(Point { x: point.x * reach, y: point.y * reach })
+  }
+}
 
 // Where a point ends up if it's turned clockwise about the middle of the clock.
 fn turned(point: Point, degrees: F64) -> Point {
@@ -16,37 +56,13 @@ fn turned(point: Point, degrees: F64) -> Point {
   }
 }
 
-// Moves the mouse to a pixel of the window, whatever is there by now.
-fn point_in_window(tab: BrowserTab, x: F64, y: F64) {
-  whole = tab.bounding_box(css("html"))
-  tab.point_at(css("html"), x - whole.x, y - whole.y)
-}
-
-// Presses a mark, and takes the mouse along its ring through these angles from it, as a hand would
-// that expects the clock to stay where it was.
-fn turn_through(tab: BrowserTab, route: Route, minute: Int, degrees: [Int]) {
-  face = tab.bounding_box(css(".dial"))
-  scale = face.width / 480.0
-  for step, angle in [0] + degrees {
-    point = turned(dial.on_ring(route, minute), F64(angle))
-    point_in_window(tab, face.x + (240.0 + point.x) * scale, face.y + (240.0 + point.y) * scale)
-    if step == 0 { tab.pointer_down() }
-    expect tab.bounding_box(css(".dial")) == face
-  }
-
-  tab.pointer_up()
-}
-
-fn in_twos(degrees: Int) -> List<Int> { List.filled_by(degrees / 2, step => 2 * step + 2) }
-
-// Takes route 2's :02 round to a quarter past, by way of half past.
-fn start_turning(tab: BrowserTab) {
-  tab.hover(css(".route-2 .departure", text: "02"))
-  tab.pointer_down()
-  tab.point_at(css(".dial"), 0.0, 140.0)
-  tab.point_at(css(".dial"), 140.0, 0.0)
+// Takes route 2's :02 round to a quarter past, by way of half past, and doesn't let go.
+fn hold_route_2_at_15(tab: BrowserTab) {
+  hold_mark(tab, :hillside, 2).turn([168.0, 78.0])
   expect tab.texts(css(".route-2 .departure")) == ["15", "45"]
 }
+
+fn in_twos(degrees: Int) -> List<F64> { List.filled_by(degrees / 2, step => F64(2 * step + 2)) }
 
 fn scroll_down(tab: BrowserTab, pixels: F64) {
   tab.scroll_by(css(".scoreboard"), 0.0, pixels + tab.bounding_box(css("html")).y)
@@ -55,7 +71,7 @@ fn scroll_down(tab: BrowserTab, pixels: F64) {
 
 test "a departure follows a drag, which is one step to undo" {
   tab = open_tab("/")
-  start_turning(tab)
+  hold_route_2_at_15(tab)
   tab.pointer_up()
   tab.point_at(css(".dial"), 20.0, 20.0)
   expect tab.value("Route 2 departure") == "15"
@@ -65,7 +81,7 @@ test "a departure follows a drag, which is one step to undo" {
 
 test "Escape calls off a drag" {
   tab = open_tab("/")
-  start_turning(tab)
+  hold_route_2_at_15(tab)
   tab.press("escape")
   tab.pointer_up()
   expect tab.value("Route 2 departure") == "2" and tab.is_disabled("Undo")
@@ -74,10 +90,9 @@ test "Escape calls off a drag" {
 test "a mark that's let go outside the clock has moved as far as it was turned" {
   tab = open_tab("/")
   tab.resize(1366, 768)
-  (face, council) = (tab.bounding_box(css(".dial")), tab.bounding_box(css(".requests")))
-  tab.hover(css(".route-3 .departure", text: "00"))
-  tab.pointer_down()
-  point_in_window(tab, council.x + council.width / 2.0, face.y + face.height / 2.0)
+
+  // The rim is at 237, so this is over the council's panel.
+  hold_mark(tab, :station, 0).move_to(Point { x: 500.0, y: 0.0 })
   tab.pointer_up()
   expect tab.value("Route 3 departure") == "15" and tab.is_enabled("Undo")
 }
@@ -85,7 +100,7 @@ test "a mark that's let go outside the clock has moved as far as it was turned" 
 test "the page fits a narrower window again, once a drag has been let go or called off" {
   tab = open_tab("/")
   tab.resize(1366, 768)
-  start_turning(tab)
+  hold_route_2_at_15(tab)
   if each(false, true) { tab.press("escape") }
   tab.pointer_up()
   tab.resize(390, 768)
@@ -95,10 +110,7 @@ test "the page fits a narrower window again, once a drag has been let go or call
 test "one of the rush's extra departures can be dragged, and takes the usual ones with it" {
   tab = open_plan(Plan {}.after([:rush_headway(:hillside, 15)]))
   set_clock(tab, 8)
-  tab.hover(css(".route-2 .departure", text: "17"))
-  tab.pointer_down()
-  end = dial.on_ring(:hillside, 21)
-  tab.point_at(css(".dial"), end.x, end.y)
+  hold_mark(tab, :hillside, 17).turn([24.0])
   tab.pointer_up()
   expect tab.texts(css(".route-2 .departure")) == ["06", "21", "36", "51"]
   expect tab.value("Route 2 departure") == "6"
@@ -115,7 +127,8 @@ test "a turn that makes trips overlap the rush brings up the card's line about i
   tab.resize(1366, 768)
   expect tab.texts(css(".route-1 .pool")) == ["3 buses"] and not tab.has_text(card, "Longer trips")
   scroll_down(tab, 150.0)
-  turn_through(tab, :riverside, 15, in_twos(60))
+  hold_mark(tab, :riverside, 15).turn(in_twos(60))
+  tab.pointer_up()
   expect tab.value("Route 1 departure") == "25" and tab.texts(css(".route-1 .pool")) == ["4 buses"]
   expect tab.has_text(
     card,
@@ -130,11 +143,9 @@ test "nothing is saved or announced at any minute of a drag, until it's let go" 
     Plan {}.after([:detour(:riverside_clinic, true), :links(:one_and_two), :leaves_at(:station, 1)])
   tab = open_plan(approved.after([:leaves_at(route, 15)]))
   at_first = all_stored(tab)
-  tab.hover(css(".route-{route.number} .departure", text: "15"))
-  tab.pointer_down()
+  mouse = hold_mark(tab, route, 15)
   for minute in 16..=60 + approved.service(route).leaves_at {
-    point = dial.point(F64(minute), 120.0)
-    tab.point_at(css(".dial"), point.x, point.y)
+    mouse.move_to(dial.point(F64(minute), 120.0))
     expect tab.value("Route {route.number} departure") == "{minute % 30}"
     expect all_stored(tab) == at_first and tab.count(css(".toast")) == 0
   }
@@ -148,20 +159,24 @@ test "a drag that's called off earns no stamp, though it passed a plan that woul
   tab = open_tab("/")
   tab.click("Route 1 via Clinic")
   tab.click("Link 1 + 2")
-  tab.hover(css(".route-3 .departure", text: "00"))
-  tab.pointer_down()
-  tab.point_at(css(".dial"), 10.0, -98.0)
+  hold_mark(tab, :station, 0).turn([6.0])
   expect tab.texts(css(".route-3 .departure")) == ["01", "31"]
   tab.press("escape")
   tab.pointer_up()
   expect tab.texts(css(".tally")) == ["0 of 5 approved"]
 }
 
-test "a finger can drag a departure too" {
+// Opens the page on a touch screen, and puts a finger on route 2's :02.
+fn touch_route_2() -> BrowserTab {
   tab = open_blank_tab()
   tab.add_touch_screen()
   tab.visit("/")
   tab.finger_down(css(".dial"), 29.0, -135.0)
+  tab
+}
+
+test "a finger can drag a departure too" {
+  tab = touch_route_2()
   tab.finger_move(css(".dial"), 0.0, 140.0)
   tab.finger_move(css(".dial"), 140.0, 0.0)
   tab.finger_up()
@@ -169,10 +184,7 @@ test "a finger can drag a departure too" {
 }
 
 test "a second finger doesn't move a departure, and an interrupted drag is called off" {
-  tab = open_blank_tab()
-  tab.add_touch_screen()
-  tab.visit("/")
-  tab.finger_down(css(".dial"), 29.0, -135.0)
+  tab = touch_route_2()
   tab.finger_move(css(".dial"), 140.0, 0.0)
   tab.finger_down(css(".dial"), 0.0, -178.0, finger: 2)
   tab.finger_move(css(".dial"), 154.0, -89.0, finger: 2)
@@ -184,13 +196,10 @@ test "a second finger doesn't move a departure, and an interrupted drag is calle
 test "a departure that's pressed off center and nudged stays where it is" {
   tab = open_tab("/")
   for (route, minute) in [(Route.station, 0), (:hillside, 2), (:riverside, 0)] {
-    middle = dial.on_ring(route, minute)
-
     // These are halfway to the mark's edges, and a pixel is about 1.2.
     for aside in [7.5, -7.5] {
-      tab.point_at(css(".dial"), middle.x + aside, middle.y)
-      tab.pointer_down()
-      tab.point_at(css(".dial"), middle.x + aside, middle.y + 1.2)
+      mouse = hold_mark(tab, route, minute, aside: Point { x: aside, y: 0.0 })
+      mouse.move_to(Point { ..mouse.start, y: mouse.start.y + 1.2 })
       tab.pointer_up()
       expect tab.value("Route {route.number} departure") == "{minute}" and tab.is_disabled("Undo")
     }
@@ -199,33 +208,22 @@ test "a departure that's pressed off center and nudged stays where it is" {
 
 test "a departure that's pressed off center and turned by 18 degrees moves 3 minutes" {
   tab = open_tab("/")
-  off_center = Point { x: 7.5, y: -98.0 }
-  tab.point_at(css(".dial"), off_center.x, off_center.y)
-  tab.pointer_down()
-  end = turned(off_center, 18.0)
-  tab.point_at(css(".dial"), end.x, end.y)
+  hold_mark(tab, :station, 0, aside: Point { x: 7.5, y: 0.0 }).turn([18.0])
   tab.pointer_up()
   expect tab.value("Route 3 departure") == "3"
   tab.click("Undo")
   expect tab.value("Route 3 departure") == "0" and tab.is_disabled("Undo")
 }
 
-// Takes hold of one of a route's marks, near its edge, and turns the pointer by some minutes. The
-// seed picks the mark, the side that's held and how far from the middle the pointer ends up.
-fn turn_by(tab: BrowserTab, route: Route, minutes: F64, seed: Int) {
+// Turns a route by some minutes, from near the edge of one of its marks. The seed picks the mark,
+// the side that's held and how far from the middle the pointer ends up.
+fn drag_by_an_edge(tab: BrowserTab, route: Route, minutes: F64, seed: Int) {
   var rng = random.new(seed)
   marks = tab.texts(css(".route-{route.number} .departure"))
-  middle = dial.on_ring(route, marks[rng.below(marks.size)].to_int() else panic("no minute"))
-  side = turned(Point { x: 13.0, y: 0.0 }, rng.float() * 360.0)
-  held = Point { x: middle.x + side.x, y: middle.y + side.y }
-  tab.point_at(css(".dial"), held.x, held.y)
-  tab.pointer_down()
+  minute = marks[rng.below(marks.size)].to_int() else panic("no minute")
+  aside = turned(Point { x: 13.0, y: 0.0 }, rng.float() * 360.0)
   reach = 0.8 + rng.float() * 0.4
-  for share in [0.5, 1.0] {
-    point = turned(held, minutes * 6.0 * share)
-    tab.point_at(css(".dial"), point.x * reach, point.y * reach)
-  }
-
+  hold_mark(tab, route, minute, aside: aside).turn([minutes * 3.0, minutes * 6.0], reach: reach)
   tab.pointer_up()
 }
 
@@ -243,7 +241,7 @@ test "wherever a departure is held, turning it by under half a minute changes no
   at_first = all_stored(tab)
   for route in Route.all {
     for seed, minutes in [0.0, 0.0, 0.1, -0.1, 0.4, -0.4] {
-      turn_by(tab, route, minutes, seed + 10 * route.number)
+      drag_by_an_edge(tab, route, minutes, seed + 10 * route.number)
       expect all_stored(tab) == at_first and tab.is_disabled("Undo")
     }
   }
@@ -258,7 +256,7 @@ test "wherever a departure is held, it moves as far as it's turned, to the neare
     (0.6, 1), (-0.6, -1), (1.4, 1), (-2.6, -3), (7.0, 7), (29.4, 29), (-31.4, -31), (47.6, 48),
   ]
   for seed, (minutes, moved) in turns {
-    turn_by(tab, route, minutes, seed + 10 * route.number)
+    drag_by_an_edge(tab, route, minutes, seed + 10 * route.number)
     minute = MinutePast((service.leaves_at + moved).floor_mod(service.headway))
     expect tab.stored(:local, "plan")
       == json.encode(plan_to_turn().after([:leaves_at(route, minute)]))
@@ -272,7 +270,8 @@ test "on a scrolled page, a turn of 60 degrees is 10 minutes, and one step to un
   tab = open_tab("/")
   tab.resize(1280, 720)
   scroll_down(tab, 150.0)
-  turn_through(tab, :station, 30, in_twos(60))
+  hold_mark(tab, :station, 30).turn(in_twos(60))
+  tab.pointer_up()
   expect tab.value("Route 3 departure") == "10"
   tab.click("Undo")
   expect tab.value("Route 3 departure") == "0" and tab.is_disabled("Undo")
@@ -295,14 +294,16 @@ fn scrolled_with_advice(width: Int, height: Int, leaves_at: MinutePast) -> Brows
 test "with advice showing on a scrolled page, a turn of 6 degrees is a minute later" {
   set_time_limit(120s)
   tab = scrolled_with_advice(1366, 768, 15)
-  turn_through(tab, :station, 15, in_twos(6))
+  hold_mark(tab, :station, 15).turn(in_twos(6))
+  tab.pointer_up()
   expect tab.value("Route 3 departure") == "16"
 }
 
 test "with advice showing on a scrolled page, a turn out and back changes nothing" {
   set_time_limit(120s)
   tab = scrolled_with_advice(1366, 768, 15)
-  turn_through(tab, :station, 45, [2, 4, 6, 4, 2, 0])
+  hold_mark(tab, :station, 45).turn([2.0, 4.0, 6.0, 4.0, 2.0, 0.0])
+  tab.pointer_up()
   expect tab.value("Route 3 departure") == "15" and tab.is_disabled("Undo")
 }
 
@@ -310,7 +311,8 @@ test "with advice showing on a scrolled page, a turn of 60 degrees is 10 minutes
   set_time_limit(120s)
   (width, height) = each((1280, 720), (1366, 768), (1440, 900))
   tab = scrolled_with_advice(width, height, 0)
-  turn_through(tab, :station, 30, in_twos(60))
+  hold_mark(tab, :station, 30).turn(in_twos(60))
+  tab.pointer_up()
   expect tab.value("Route 3 departure") == "10"
 }
 
@@ -351,7 +353,8 @@ test "in any window and at any scroll, the clock stays still and a departure fol
     route = Route.all[rng.below(3)]
     service = plan.service(route)
     angles = List.filled_by(5, _ => 6 * (rng.below(59) - 29) + rng.below(5) - 2)
-    turn_through(tab, route, service.leaves_at, angles)
+    hold_mark(tab, route, service.leaves_at).turn(angles.map(it => F64(it)))
+    tab.pointer_up()
     minute = (service.leaves_at + (angles[4] + 3).floor_div(6)).floor_mod(service.headway)
     expect tab.value("Route {route.number} departure") == "{minute}"
     tab.close()
@@ -361,7 +364,7 @@ test "in any window and at any scroll, the clock stays still and a departure fol
 test "the wheel doesn't scroll the clock away while a mark is held, and does once it's let go" {
   tab = open_tab("/")
   face = tab.bounding_box(css(".dial"))
-  start_turning(tab)
+  hold_route_2_at_15(tab)
   tab.scroll_by(css(".dial"), 0.0, 100.0)
   expect tab.bounding_box(css(".dial")) == face
   tab.pointer_up()
