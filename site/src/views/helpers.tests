@@ -12,6 +12,8 @@ pub fn open_plan(plan: Plan) -> BrowserTab {
   tab
 }
 
+pub fn link_to(plan: Plan) -> Text { "/#{json.encode(plan).percent_encode()}" }
+
 pub fn enter(tab: BrowserTab, field: Str, text: Str) {
   tab.type(field, text)
   tab.press("enter")
@@ -57,3 +59,9 @@ pub fn peakiest_plan() -> Plan {
     afternoon_hours: 3,
   }.after(Detour.all.map(detour => Change.detour_period(detour, :rush)))
 }
+
+// Route 1 goes via the clinic and is linked to route 2, as the page wrote it before the rushes.
+pub const old_plan = `{"services":[{"headway":30,"rest":4,"leaves_at":0},`
+  + `{"headway":30,"rest":4,"leaves_at":2},{"headway":30,"rest":4,"leaves_at":0}],`
+  + `"detours":["riverside_clinic"],"links":"one_and_two",`
+  + `"changing_time":3,"longest_wait":10,"first_hour":7,"last_hour":19}`

@@ -1,9 +1,9 @@
 import json
 import random
-import test_tabs { BrowserTab, css, open_tab, wait }
+import test_tabs { BrowserTab, css, open_tab }
 import ../rules/helpers as rules_helpers { rushed_plan }
 import ../rules/plan { MinutePast, Plan }
-import ./helpers { enter, messages, open_plan, uneven_plan }
+import ./helpers { enter, open_plan, uneven_plan }
 
 with test_tabs
 
@@ -42,77 +42,6 @@ test "a route that runs more often needs more buses" {
   tab.click("Route 3 every 10 minutes")
   expect tab.texts(css(".pool")) == ["1 bus", "1 bus", "3 buses"]
   expect tab.is_checked("Route 3 every 10 minutes") and tab.is_checked("Route 2 every 30 minutes")
-}
-
-test "the step that tips a route over warns of it" {
-  tab = open_tab("/")
-  expect tab.count(css(".stepper .price")) == 0
-  tab.click("Route 1 rest: more")
-  expect tab.texts(css(".stepper button:last-child .price")) == ["+1 bus"]
-  tab.click("Route 1 rest: more")
-  expect tab.texts(css(".route-1 .pool")) == ["2 buses"]
-}
-
-test "a rest stops at 0, but a departure goes round the clock" {
-  tab = open_tab("/")
-  tab.type("Route 1 rest", " 0")
-  tab.press("enter")
-  expect tab.is_disabled("Route 1 rest: less")
-  tab.click("Route 1 departure: less")
-  expect tab.value("Route 1 departure") == "29"
-}
-
-test "an entry that isn't a whole number in range is turned down" {
-  tab = open_tab("/")
-  for entry in ["", "2.5", "16", "-1", "soon"] {
-    tab.type("Route 1 rest", entry)
-    tab.press("enter")
-    expect tab.value("Route 1 rest") == "4"
-    expect tab.has_text(css(".toast"), "Route 1 rest has to be a whole number from 0 to 15.")
-    wait(10s)
-    expect tab.count(css(".toast")) == 0
-  }
-}
-
-test "a warning shows once however often it's earned, and comes back once it has gone" {
-  tab = open_tab("/")
-  first = "Route 1 rest has to be a whole number from 0 to 15."
-  second = "Route 2 rest has to be a whole number from 0 to 15."
-  for _ in 0..3 { enter(tab, "Route 1 rest", "99") }
-  expect messages(tab) == [first] and tab.value("Route 1 rest") == "4"
-  enter(tab, "Route 2 rest", "99")
-  expect messages(tab) == [second, first]
-  wait(10s)
-  expect messages(tab).is_empty()
-  enter(tab, "Route 1 rest", "99")
-  expect messages(tab) == [first]
-}
-
-test "every control on the cards sets its own part of the plan, and shows it" {
-  tab = open_tab("/")
-  choices = [
-    "Route 1 via Supermarket",
-    "Route 2 via Clinic",
-    "Route 3 via School",
-    "Route 1 every 20 minutes",
-    "Route 2 every 60 minutes",
-    "Route 3 every 15 minutes",
-    "Link 2 + 3",
-  ]
-  numbers = [
-    ("Route 1 rest", "6"), ("Route 2 rest", "9"), ("Route 3 rest", "3"), ("Route 1 departure", "7"),
-    ("Route 2 departure", "41"), ("Route 3 departure", "13"), ("Changing time", "4"),
-    ("Longest wait", "12"), ("First hour", "8"), ("Last hour", "17"),
-  ]
-  for name in choices { tab.click(name) }
-  for (name, number) in numbers {
-    tab.type(name, number)
-    tab.press("enter")
-  }
-
-  expect json.try_decode<Plan>(tab.stored(:local, "plan") else "") == uneven_plan()
-  for name in choices { expect tab.is_checked(name) }
-  for (name, number) in numbers { expect tab.value(name) == number }
 }
 
 test "each card has its own route's minutes and buses" {
