@@ -1,23 +1,15 @@
 #!/usr/bin/env python3
-"""Checks three things in the built site that a page test can't see: that the Print button asks the
-browser to print, what's on each sheet of paper, which it reads back from a PDF, and how long the
-scheduler takes."""
-import base64, collections, itertools, os, sys, time
+"""Checks two things in the built site that a page test can't see: that the Print button asks the
+browser to print, and what's on each sheet of paper, which it reads back from a PDF."""
+import base64, collections, itertools, os, sys
 
 sys.dont_write_bytecode = True
 import pdf_text
 from chromium import expect, new_tab, serve
+from plans import DETOURS, LONG_DAY, PEAKIEST
 
 PAPERS = {"A4": (8.27, 11.69), "Letter": (8.5, 11)}
 ROUTES = ["Route 1, Riverside", "Route 2, Hillside", "Route 3, Station"]
-LONG_DAY = {"first_hour": 5, "last_hour": 23}
-DETOURS = ["riverside_clinic", "riverside_supermarket", "hillside_clinic", "hillside_school",
-           "station_school", "station_supermarket"]
-
-# No plan has wider tables, or gives the scheduler more to try.
-PEAKIEST = {"services": [{"headway": 60, "rush_headway": 10, "rest": 15, "leaves_at": it} for it in (0, 2, 0)],
-            "detours": DETOURS, "only_in": [[it, "rush"] for it in DETOURS],
-            "morning_hours": 3, "afternoon_hours": 3, **LONG_DAY}
 
 # The tables as the page has them, which the page tests compare with the rules.
 Table = collections.namedtuple("Table", "title note headings rows")
@@ -141,15 +133,6 @@ def main():
         tab.evaluate("var timesPrinted = 0; window.print = () => { timesPrinted++ }")
         tab.press("Print")
         tab.wait_for("timesPrinted == 1")
-
-        # If nothing can connect, every timing ties, and none can be passed over.
-        for plan in [PEAKIEST, {**PEAKIEST, "changing_time": 10, "longest_wait": 1}]:
-            tab.open_plan(plan)
-            asked = time.monotonic()
-            tab.press("Find a better plan")
-            tab.wait_for("document.querySelector('.suggestion') != null")
-            seconds = time.monotonic() - asked
-            expect(seconds < 3, True, f"The scheduler's {seconds:.1f} seconds are under 3")
 
 
 main()
