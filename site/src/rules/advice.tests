@@ -1,5 +1,5 @@
-import ./helpers { steady }
 import ./plan { Headway, Period }
+import ./samples { steady }
 import ./town { Detour }
 
 test "the quick count of an hour agrees with the roster" (drawn: Plan) {

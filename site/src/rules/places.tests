@@ -1,5 +1,5 @@
-import ./helpers { roster_after }
 import ./plan { Change }
+import ./samples { roster_after }
 
 fn served_after(changes: [Change]) -> List<Place> {
   roster = roster_after(changes)

@@ -1,6 +1,6 @@
 import random
-import ./helpers { roster_after, rushed_plan, steady }
 import ./plan { Change }
+import ./samples { roster_after, rushed_plan, steady }
 
 test "a route on its own needs a bus for each departure in its cycle" (drawn: Plan, route: Route) {
   plan = steady(drawn).after([:links(:separate)])

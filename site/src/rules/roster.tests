@@ -1,6 +1,6 @@
-import ./helpers { roster_after, steady }
 import ./plan { Change, Period }
 import ./pools { Pool }
+import ./samples { heavy_rush_plan, roster_after, rush_detours_plan, steady, turn_taking_plan }
 import ./town { Route }
 import ./words
 
@@ -70,10 +70,7 @@ test "the rush's extra bus makes just the rush's extra trips, linked or not" {
 }
 
 test "one bus has all of a route's trips between the rushes" {
-  roster = roster_after([
-    :rush_headway(:hillside, 10), :detour_period(:hillside_clinic, :rush),
-    :detour_period(:hillside_school, :rush),
-  ])
+  roster = Roster(heavy_rush_plan())
   expect trip_counts(roster) == [24, 24, 22, 6, 6, 6]
   between =
     roster.trips.filter(it => it.route == :hillside and 9 * 60 + 2 <= it.leaves <= 15 * 60 + 2)
@@ -81,17 +78,13 @@ test "one bus has all of a route's trips between the rushes" {
 }
 
 test "a bus that's only needed for the rush's detours works only in the rush" {
-  roster =
-    roster_after([:detour_period(:hillside_clinic, :rush), :detour_period(:hillside_school, :rush)])
+  roster = Roster(rush_detours_plan())
   expect trip_counts(roster) == [24, 24, 20, 4]
   expect departures(roster, 3).join(" ") == "07:32 08:32 15:32 16:32"
 }
 
 test "the earliest letter takes a linked route's trip, and a shared minute goes in route order" {
-  roster = roster_after([
-    :headway(:riverside, 60), :rush_headway(:riverside, 30), :headway(:hillside, 60),
-    :leaves_at(:hillside, 30), :links(:one_and_two),
-  ])
+  roster = Roster(turn_taking_plan())
   expect roster.fleet() == 3
   expect departures(roster, 0, routes: [:riverside])[..6].join(" ")
     == "07:00 07:30 08:00 08:30 09:00 10:00"

@@ -1,6 +1,6 @@
 // These read the sheets as a driver or a rider would, from their text alone.
-import ./helpers { steady }
 import ./plan { Change }
+import ./samples { heavy_rush_plan, rush_detours_plan, steady, turn_taking_plan }
 
 fn read_time(text: Str) -> Int {
   (hours, minutes) = text.cut(':')
@@ -73,53 +73,45 @@ test "a bus is idle from the end of its rest to its next trip, until it's done" 
 }
 
 // Every bus's "Then idle" cells, each after its bus and its trip's departure.
-fn idle_cells(changes: [Change]) -> List<Text> {
-  roster = Roster(Plan {}.after(changes))
+fn idle_cells(plan: Plan) -> List<Text> {
+  roster = Roster(plan)
   sheets = List.filled_by(roster.fleet(), bus => bus_day(roster, bus))
   sheets.flat_map(sheet => sheet.rows.map(row => "{sheet.title} {row[1]} {row[4]}"))
 }
 
-fn times_off(changes: [Change]) -> List<Text> {
-  idle_cells(changes).filter(cell => cell.contains("Off"))
-}
+fn times_off(plan: Plan) -> List<Text> { idle_cells(plan).filter(cell => cell.contains("Off")) }
 
 test "a bus that isn't needed between the rushes is off until its next trip" {
-  expect times_off([:rush_headway(:riverside, 15)]) == ["Bus D 08:45 Off until 15:15"]
-
-  detours: List<Change> = [
-    :detour_period(:hillside_clinic, :rush), :detour_period(:hillside_school, :rush),
-  ]
-  expect times_off(detours) == ["Bus D 08:32 Off until 15:32"]
-  expect times_off(detours + [:rush_headway(:hillside, 10)])
+  expect times_off(Plan {}.after([:rush_headway(:riverside, 15)]))
+    == ["Bus D 08:45 Off until 15:15"]
+  expect times_off(rush_detours_plan()) == ["Bus D 08:32 Off until 15:32"]
+  expect times_off(heavy_rush_plan())
     == ["Bus D 08:32 Off until 15:12", "Bus E 08:42 Off until 15:22", "Bus F 08:52 Off until 15:32"]
-  expect times_off([
-    :headway(:riverside, 60), :rush_headway(:riverside, 30), :headway(:hillside, 60),
-    :leaves_at(:hillside, 30), :links(:one_and_two),
-  ]) == ["Bus C 08:30 Off until 15:30"]
+  expect times_off(turn_taking_plan()) == ["Bus C 08:30 Off until 15:30"]
 }
 
 test "with no afternoon rush, the extra bus is done after the morning's" {
-  changes: List<Change> = [:rush_headway(:riverside, 15), :afternoon_hours(0)]
-  expect idle_cells(changes).filter(cell => cell.starts_with("Bus D"))
+  plan = Plan {}.after([:rush_headway(:riverside, 15), :afternoon_hours(0)])
+  expect idle_cells(plan).filter(cell => cell.starts_with("Bus D"))
     == ["Bus D 07:15 1 min", "Bus D 07:45 1 min", "Bus D 08:15 1 min", "Bus D 08:45 Done"]
-  expect times_off(changes).is_empty()
+  expect times_off(plan).is_empty()
 }
 
 test "59 idle minutes are still given as minutes" {
-  cells = idle_cells([
+  cells = idle_cells(Plan {}.after([
     :headway(:hillside, 60), :rush_headway(:hillside, 20), :rest(:hillside, 0), :morning_hours(3),
-  ])
+  ]))
   expect cells.has("Bus C 09:42 59 min") and cells.has("Bus D 10:02 Off until 15:22")
 }
 
 test "exactly 60 idle minutes are time off" {
-  changes: List<Change> = [
+  plan = Plan {}.after([
     :headway(:riverside, 60), :rush_headway(:riverside, 15), :rest(:riverside, 7),
     :rest(:hillside, 14), :leaves_at(:hillside, 17), :links(:one_and_two),
-  ]
+  ])
 
   // D's 08:45 has rested by 09:17, and it next leaves at 10:17, on route 2.
-  expect times_off(changes).has("Bus D 08:45 Off until 10:17")
+  expect times_off(plan).has("Bus D 08:45 Off until 10:17")
 }
 
 // The least and the most minutes that a note says that a rider waits, if it promises anything.

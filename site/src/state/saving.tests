@@ -2,7 +2,7 @@
 import json
 import test_tabs { css, open_blank_tab, open_tab }
 import ../rules/plan { Links, Plan }
-import ../views/helpers { old_plan, uneven_plan }
+import ../rules/samples { old_plan, uneven_plan }
 
 with test_tabs
 

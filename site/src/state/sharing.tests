@@ -1,7 +1,6 @@
 import test_tabs { BrowserTab, css, open_tab }
-import ../views/helpers {
-  enter, messages, old_plan, open_plan, peakiest_plan, set_clock, uneven_plan,
-}
+import ../rules/samples { old_plan, peakiest_plan, uneven_plan }
+import ../views/helpers { enter, messages, open_plan, set_clock }
 
 with test_tabs
 

@@ -3,7 +3,8 @@ import json
 import random
 import test_tabs { BrowserTab, css, open_tab, wait }
 import ../rules/plan { LongestWait, Plan }
-import ../views/helpers { link_to, open_plan, uneven_plan }
+import ../rules/samples { uneven_plan }
+import ../views/helpers { link_to, open_plan }
 
 with test_tabs
 

@@ -1,6 +1,7 @@
 import test_tabs { BrowserTab, css, open_tab }
 import ../rules/plan { Plan }
-import ./helpers { all_stored, enter, open_plan, set_clock, uneven_plan }
+import ../rules/samples { heavy_rush_plan, uneven_plan }
+import ./helpers { all_stored, enter, open_plan, set_clock }
 
 with test_tabs
 
@@ -115,10 +116,7 @@ test "a detour for the rush only is a minute short in the rush only" {
 }
 
 test "the hour after a rush has the arrivals of the rush's last trips" {
-  tab = open_plan(Plan {}.after([
-    :rush_headway(:hillside, 10), :detour_period(:hillside_clinic, :rush),
-    :detour_period(:hillside_school, :rush),
-  ]))
+  tab = open_plan(heavy_rush_plan())
   set_clock(tab, 9)
   expect hourly(tab) == "14 of 18" and tab.texts(css(".route-2 .departure")) == ["02", "32"]
   expect tab.count(css(".route-2 .arrival")) == 5 and tab.count(css(".route-2 .rest")) == 5

@@ -1,7 +1,7 @@
 import json
 import test_tabs { css, open_tab, wait }
 import ../rules/plan { Plan }
-import ./helpers { uneven_plan }
+import ../rules/samples { uneven_plan }
 
 with test_tabs
 

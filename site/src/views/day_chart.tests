@@ -1,6 +1,7 @@
 import test_tabs { css, open_tab }
 import ../rules/plan { Plan }
-import ./helpers { open_plan, uneven_plan }
+import ../rules/samples { uneven_plan }
+import ./helpers { open_plan }
 
 with test_tabs
 

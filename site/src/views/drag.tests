@@ -3,7 +3,8 @@ import math { pi }
 import random
 import test_tabs { BoundingBox, BrowserTab, css, open_blank_tab, open_tab }
 import ../rules/plan { MinutePast, Plan }
-import ./helpers { all_stored, open_plan, set_clock, uneven_plan }
+import ../rules/samples { overlapping_plan, uneven_plan }
+import ./helpers { all_stored, open_plan, set_clock }
 
 with test_tabs
 
@@ -118,11 +119,7 @@ test "one of the rush's extra departures can be dragged, and takes the usual one
 
 test "a turn that makes trips overlap the rush brings up the card's line about it" {
   set_time_limit(120s)
-  tab = open_plan(Plan {}.after([
-    :rush_headway(:riverside, 10),
-    :leaves_at(:riverside, 15),
-    :detour_period(:riverside_supermarket, :usual),
-  ]))
+  tab = open_plan(overlapping_plan(15))
   card = css(".route-card.route-1")
   tab.resize(1366, 768)
   expect tab.texts(css(".route-1 .pool")) == ["3 buses"] and not tab.has_text(card, "Longer trips")

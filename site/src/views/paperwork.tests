@@ -1,8 +1,9 @@
 import test_tabs { BoundingBox, BrowserTab, css, open_tab }
 import ../rules/plan { Plan, Service }
 import ../rules/roster { Roster }
+import ../rules/samples { heavy_rush_plan, peakiest_plan }
 import ../rules/town { Detour }
-import ./helpers { enter, open_plan, peakiest_plan }
+import ./helpers { enter, open_plan }
 
 with test_tabs
 
@@ -211,10 +212,7 @@ test "a bus's day names the school on just the trips that leave in the rush" {
 }
 
 test "a trip keeps its detours after the rush has ended, and is caught up by the next" {
-  tab = open_plan(Plan {}.after([
-    :rush_headway(:hillside, 10), :detour_period(:hillside_school, :rush),
-    :detour_period(:hillside_clinic, :rush),
-  ]))
+  tab = open_plan(heavy_rush_plan())
   tab.click(css("[role=tab]", text: "2 Hillside"))
   expect tab.texts(css(".fleet")) == ["6 buses"]
   expect row_of(tab, "08:52")

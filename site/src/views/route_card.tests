@@ -1,9 +1,9 @@
 import json
 import random
 import test_tabs { BrowserTab, css, open_tab }
-import ../rules/helpers as rules_helpers { rushed_plan }
 import ../rules/plan { MinutePast, Plan }
-import ./helpers { enter, open_plan, uneven_plan }
+import ../rules/samples { overlapping_plan, rushed_plan, uneven_plan }
+import ./helpers { enter, open_plan }
 
 with test_tabs
 
@@ -135,15 +135,6 @@ test "a card gives the rush's sum too, just where that or the frequency differs"
   expect tab.count(css(".route-1 figure:last-child .box")) == 3
 }
 
-// Outside the rush, route 1's trip and rest take 33 minutes. In it they take 29, every 10.
-fn overlapping(leaves_at: MinutePast) -> Plan {
-  Plan {}.after([
-    :rush_headway(:riverside, 10),
-    :leaves_at(:riverside, leaves_at),
-    :detour_period(:riverside_supermarket, :usual),
-  ])
-}
-
 // What each card says last, if that's about an overlap, and otherwise "".
 fn overlap_lines(tab: BrowserTab) -> List<Text> {
   Route.all.map(route => {
@@ -157,7 +148,7 @@ fn costs(buses_at: Str) -> Text {
 }
 
 test "a card says when the start of the rush costs a bus that its sums don't show" {
-  tab = open_plan(overlapping(25))
+  tab = open_plan(overlapping_plan(25))
   expect tab.texts(css(".pool")) == ["4 buses", "1 bus", "1 bus"]
   expect overlap_lines(tab) == [costs("1 more bus at 15:25"), "", ""]
 
@@ -172,7 +163,7 @@ test "a card says when the start of the rush costs a bus that its sums don't sho
 }
 
 test "linked routes' cards all say what the overlap costs them together" {
-  tab = open_plan(overlapping(25))
+  tab = open_plan(overlapping_plan(25))
   tab.click("Link 1 + 3")
   expect tab.texts(css(".pool b")) == ["5 buses", "1 bus", "5 buses"]
   expect overlap_lines(tab) == [costs("1 more bus at 15:25"), "", costs("1 more bus at 15:25")]
@@ -246,7 +237,7 @@ fn control_heights(tab: BrowserTab) -> List<F64> {
 
 test "the line moves no control on its cards, even where one of them is above the other" {
   set_time_limit(120s)
-  tab = open_plan(overlapping(19).after([:links(:one_and_three), :leaves_at(:station, 25)]))
+  tab = open_plan(overlapping_plan(19).after([:links(:one_and_three), :leaves_at(:station, 25)]))
   for width in [320, 390, 730, 1280, 1366] {
     tab.resize(width, 800)
     at_first = control_heights(tab)

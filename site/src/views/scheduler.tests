@@ -1,6 +1,7 @@
 import test_tabs { css, open_tab }
 import ../rules/plan { Plan }
-import ./helpers { enter, messages, open_plan, peakiest_plan, set_clock }
+import ../rules/samples { peakiest_plan }
+import ./helpers { enter, messages, open_plan, set_clock }
 
 with test_tabs
 

@@ -1,5 +1,6 @@
 import test_tabs { css, open_tab }
-import ./helpers { open_plan, peakiest_plan }
+import ../rules/samples { peakiest_plan }
+import ./helpers { open_plan }
 
 with test_tabs
 

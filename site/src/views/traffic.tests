@@ -1,5 +1,6 @@
 import test_tabs { css, open_tab, wait }
 import ../rules/plan { Plan }
+import ../rules/samples { heavy_rush_plan }
 import ./helpers { open_plan }
 
 with test_tabs
@@ -56,10 +57,7 @@ test "between the rushes, the extra bus stays parked while the first makes every
 }
 
 test "each bus follows its own trip's road, though the rush has ended" {
-  tab = open_plan(Plan {}.after([
-    :rush_headway(:hillside, 10), :detour_period(:hillside_clinic, :rush),
-    :detour_period(:hillside_school, :rush),
-  ]))
+  tab = open_plan(heavy_rush_plan())
 
   // F left at 08:52, and calls at the clinic and the school. C left at 09:02, and goes straight on.
   for (minute, bus, point) in [
