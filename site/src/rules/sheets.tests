@@ -39,20 +39,6 @@ test "the buses' days have just the timetables' trips and detours, with every re
   expect driven.sorted() == promised.sorted()
 }
 
-test "a printed connection is the first that the other timetable allows" (plan: Plan, from: Route) {
-  roster = Roster(plan)
-  sheet = timetable(roster, from)
-  for to in from.others() {
-    column = sheet.headings.find("Route {to.number} leaves") else panic("no column")
-    departures = timetable(roster, to).rows.map(row => read_time(row[1]))
-    for row in sheet.rows {
-      back = read_time(row[row.size - 3])
-      first = departures.first_where(it => plan.changing_time <= it - back <= plan.longest_wait)
-      expect first == if row[column] == "–" { none } else { read_time(row[column]) }
-    }
-  }
-}
-
 test "a bus is idle from the end of its rest to its next trip, until it's done" (drawn: Plan) {
   plan = each(drawn, steady(drawn))
   roster = Roster(plan)
@@ -114,6 +100,29 @@ test "exactly 60 idle minutes are time off" {
   expect times_off(plan).has("Bus D 08:45 Off until 10:17")
 }
 
+// Checks that each connection on a route's timetable is the first departure on the other timetable
+// after a wait that's allowed, and that there's a dash just where there's none.
+fn expect_first_connections(roster: Roster, from: Route, is_allowed: fn(Int) -> Bool) {
+  sheet = timetable(roster, from)
+  for to in from.others() {
+    column = sheet.headings.find("Route {to.number} leaves") else panic("no column")
+    departures = timetable(roster, to).rows.map(row => read_time(row[1]))
+    for row in sheet.rows {
+      back = read_time(row[row.size - 3])
+      first = departures.first_where(it => is_allowed(it - back))
+      expect first == if row[column] == "–" { none } else { read_time(row[column]) }
+    }
+  }
+}
+
+test "a printed connection is the first that the other timetable allows" (plan: Plan, from: Route) {
+  expect_first_connections(
+    Roster(plan),
+    from,
+    wait => plan.changing_time <= wait <= plan.longest_wait,
+  )
+}
+
 // The least and the most minutes that a note says that a rider waits, if it promises anything.
 fn read_span(note: Str) -> (Int, Int)? {
   span = (try note.cut_text("leaves the square ").1).cut_text(" minute").0
@@ -126,19 +135,14 @@ fn read_span(note: Str) -> (Int, Int)? {
 
 test "a rider who goes by a timetable's note finds just its connections" (plan: Plan, from: Route) {
   roster = Roster(plan)
-  sheet = timetable(roster, from)
-  span = read_span(sheet.note)
-  expect (span is none) == sheet.note.contains("No connections are shown")
-  for to in from.others() {
-    column = sheet.headings.find("Route {to.number} leaves") else panic("no column")
-    departures = timetable(roster, to).rows.map(row => read_time(row[1]))
-    for row in sheet.rows {
-      back = read_time(row[row.size - 3])
-      first =
-        departures.first_where(it => span is some((least, most)) and least <= it - back <= most)
-      expect first == if row[column] == "–" { none } else { read_time(row[column]) }
-    }
-  }
+  note = timetable(roster, from).note
+  span = read_span(note)
+  expect (span is none) == note.contains("No connections are shown")
+  expect_first_connections(
+    roster,
+    from,
+    wait => span is some((least, most)) and least <= wait <= most,
+  )
 }
 
 test "every changing time and longest wait can be read back from the note" {

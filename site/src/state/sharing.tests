@@ -4,12 +4,16 @@ import ../views/helpers { enter, messages, open_plan, set_clock }
 
 with test_tabs
 
+// Presses Copy link, and gives the link as an address that a test's tab can open.
+fn copy_link_in(tab: BrowserTab) -> Text {
+  tab.click("Copy link")
+  "/#" + (tab.copied()?.cut('#').1 else panic("no link was copied"))
+}
+
 test "a link opens the plan for a friend, whose later changes outlast a reload" {
   tab = open_tab("/")
   tab.click("Route 1 via Clinic")
-  tab.click("Copy link")
-  link = tab.copied() else ""
-  friend = open_tab("/#" + (link.cut('#').1 else ""), browser: "phone")
+  friend = open_tab(copy_link_in(tab), browser: "phone")
   expect friend.is_checked("Route 1 via Clinic") and not friend.is_disabled("Undo")
   friend.click("Link All")
   friend.reload()
@@ -26,8 +30,7 @@ test "a link that was cut short leaves the plan alone" {
 
 test "a link carries every setting, and opening it again is nothing to undo" {
   tab = open_plan(uneven_plan())
-  tab.click("Copy link")
-  link = "/#" + ((tab.copied() else "").cut('#').1 else "")
+  link = copy_link_in(tab)
   friend = open_tab(link, browser: "phone")
   expect friend.stored(:local, "plan") == json.encode(uneven_plan())
   tab.visit(link)
@@ -39,8 +42,7 @@ test "a link carries the rushes' settings, and not the clock's hour" {
     .after([:morning_start(5), :afternoon_start(18), :detour_period(:station_school, :usual)])
   tab = open_plan(plan)
   set_clock(tab, 8)
-  tab.click("Copy link")
-  friend = open_tab("/#" + ((tab.copied() else "").cut('#').1 else ""), browser: "phone")
+  friend = open_tab(copy_link_in(tab), browser: "phone")
   expect friend.stored(:local, "plan") == json.encode(plan)
   expect friend.value("Hour on the clock") == "12"
 }

@@ -2,6 +2,7 @@ import json
 import test_tabs { css, open_tab, wait }
 import ../rules/plan { Plan }
 import ../rules/samples { uneven_plan }
+import ./helpers { enter }
 
 with test_tabs
 
@@ -16,8 +17,7 @@ test "the step that tips a route over warns of it" {
 
 test "a rest stops at 0, but a departure goes round the clock" {
   tab = open_tab("/")
-  tab.type("Route 1 rest", " 0")
-  tab.press("enter")
+  enter(tab, "Route 1 rest", " 0")
   expect tab.is_disabled("Route 1 rest: less")
   tab.click("Route 1 departure: less")
   expect tab.value("Route 1 departure") == "29"
@@ -26,8 +26,7 @@ test "a rest stops at 0, but a departure goes round the clock" {
 test "an entry that isn't a whole number in range is turned down" {
   tab = open_tab("/")
   for entry in ["", "2.5", "16", "-1", "soon"] {
-    tab.type("Route 1 rest", entry)
-    tab.press("enter")
+    enter(tab, "Route 1 rest", entry)
     expect tab.value("Route 1 rest") == "4"
     expect tab.has_text(css(".toast"), "Route 1 rest has to be a whole number from 0 to 15.")
     wait(10s)
@@ -52,10 +51,7 @@ test "every control on the cards sets its own part of the plan, and shows it" {
     ("Longest wait", "12"), ("First hour", "8"), ("Last hour", "17"),
   ]
   for name in choices { tab.click(name) }
-  for (name, number) in numbers {
-    tab.type(name, number)
-    tab.press("enter")
-  }
+  for (name, number) in numbers { enter(tab, name, number) }
 
   expect json.try_decode<Plan>(tab.stored(:local, "plan") else "") == uneven_plan()
   for name in choices { expect tab.is_checked(name) }

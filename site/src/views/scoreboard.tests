@@ -1,6 +1,6 @@
 import test_tabs { css, open_tab }
 import ../rules/samples { peakiest_plan }
-import ./helpers { open_plan }
+import ./helpers { enter, open_plan }
 
 with test_tabs
 
@@ -48,8 +48,7 @@ test "the riders' times and the hours change the totals" {
   for (name, number) in [
     ("Changing time", 6), ("Longest wait", 8), ("First hour", 9), ("Last hour", 16),
   ] {
-    tab.type(name, "{number}")
-    tab.press("enter")
+    enter(tab, name, "{number}")
   }
 
   expect tab.texts(css(".scoreboard dd")) == ["8 of 12", "0 of 3", "42"]
