@@ -195,13 +195,6 @@ pub fn Plan.detour_minutes(self, route: Route, period: Period) -> Int {
 pub fn Plan.driving_minutes(self, route: Route, period: Period) -> Int {
   claim result == direct_minutes(route) + route.detours().sum(detour => @added_by(detour, period))
 
-  // No driver is asked to fit a detour into the time of the direct loop.
-  claim every detour in @detours {
-    if detour.route == route and @takes(detour, period) {
-      result >= direct_minutes(route) + detour.minutes > direct_minutes(route)
-    }
-  }
-
   direct_minutes(route) + @detour_minutes(route, period)
 }
 

@@ -26,6 +26,9 @@ pub table Detour        | route: Route | place: Place | minutes: Int | after: St
 
 pub Detour is Json
 
+// No driver is asked to fit a detour into the time of the direct loop.
+claim every detour: Detour { detour.minutes > 0 }
+
 // `minute` is how long the bus takes to get there from the square, without any detour.
 pub table Stop | route: Route | title: Str | minute: Int {
   library      | :riverside   | "Library"  | 4

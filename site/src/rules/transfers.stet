@@ -101,12 +101,6 @@ spec fn is_in_the_hour(hour: Int, arriving: Trip, to: Route) -> Bool {
 
 // A transfer from each bus that arrives in the hour to each of the other routes.
 pub fn hourly_transfers(roster: Roster, hour: Int = typical_hour) -> List<Transfer> {
-  claim every transfer in result {
-    if transfer.outcome is :connects(leaving) {
-      leaving.leaves - transfer.arriving.arrives >= roster.plan.changing_time
-    }
-  }
-
   // None is left out, made up or listed twice.
   claim every trip in roster.trips {
     every to: Route {
@@ -115,6 +109,7 @@ pub fn hourly_transfers(roster: Roster, hour: Int = typical_hour) -> List<Transf
     }
   }
 
+  // Each keeps the promises of `Transfer.new`, such as the rider's full changing time.
   claim every it in result {
     roster.trips.has(it.arriving) and it == Transfer(roster, it.arriving, it.to)
   }
