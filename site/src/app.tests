@@ -4,6 +4,20 @@ import ./views/helpers { open_plan }
 
 with test_tabs
 
+test "the example in README.md works as shown" {
+  tab = open_tab("/")
+  totals = css(".fleet, .connections dd")
+  expect tab.texts(totals) == ["3 buses", "12 of 12"]
+  tab.click("Route 1 via Clinic")
+  expect tab.is_visible("3 extra minutes cost a whole bus.")
+  expect tab.texts(totals) == ["4 buses", "10 of 12"]
+  tab.click("Link 1 + 2")
+  expect tab.texts(totals) == ["3 buses", "10 of 12"]
+  tab.click("Route 3 departure: more")
+  expect tab.texts(totals) == ["3 buses", "12 of 12"]
+  expect tab.is_visible("The council approves: Three minutes to the clinic.")
+}
+
 test "the page fits a phone, a tablet and a laptop" {
   set_time_limit(120s)
   tab = open_tab("/")

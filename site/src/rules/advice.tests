@@ -1,4 +1,4 @@
-import ./plan { Headway, Period }
+import ./plan { Headway, Period, Service }
 import ./samples { steady }
 import ./town { Detour }
 
@@ -73,8 +73,14 @@ test "the quick count of a day agrees with the roster" (plan: Plan, minutes: [Mi
   }
 }
 
-// A score, and how many changes it takes to get it.
-data Option { score: Score, changes: Int }
+// A score, how many changes it takes to get it, and how many minutes they move the routes.
+data Option { score: Score, changes: Int, minutes: Int }
+
+// How far a route's departures would move to leave at this minute, the shorter way round.
+fn minutes_apart(service: Service, minute: Int) -> Int {
+  apart = (minute - service.first_minute()).abs()
+  min(apart, service.headway - apart)
+}
 
 // Every way to link and time the routes of a plan that varies.
 fn every_option(plan: Plan) -> List<Option> {
@@ -83,15 +89,17 @@ fn every_option(plan: Plan) -> List<Option> {
   for one in 0..plan.services[0].headway {
     for two in 0..plan.services[1].headway {
       for three in 0..plan.services[2].headway {
-        var moves = 0
+        var moves = 0, minutes = 0
         for i, minute in [one, two, three] {
           if minute != plan.services[i].first_minute() { moves += 1 }
+          minutes += minutes_apart(plan.services[i], minute)
         }
 
         connections = counts.connections(one, two, three)
         for links in Links.all {
           score = Score { buses: counts.buses(one, two, three, links), connections }
-          options.push(Option { score, changes: moves + if links == plan.links { 0 } else { 1 } })
+          changes = moves + if links == plan.links { 0 } else { 1 }
+          options.push(Option { score, changes, minutes })
         }
       }
     }
@@ -121,7 +129,10 @@ test "for a plan that varies, it offers the best of the whole day, by the fewest
   found = suggestions(plan)
   expect found.map(it => it.score) == best_of(options.map(it => it.score), score_of(plan))
   for suggestion in found {
-    expect options.all(it => it.score != suggestion.score or it.changes >= suggestion.changes.size)
+    moved = plan.after(suggestion.changes)
+    minutes = Route.all.sum(it => minutes_apart(plan.service(it), moved.service(it).first_minute()))
+    as_good = options.filter(it => it.score == suggestion.score)
+    expect as_good.all(it => (it.changes, it.minutes) >= (Int(suggestion.changes.size), minutes))
   }
 }
 

@@ -18,6 +18,23 @@ test "a warning shows once however often it's earned, and comes back once it has
   expect messages(tab) == [first]
 }
 
+test "repeating a message doesn't make it stay longer" {
+  tab = open_tab("/")
+  enter(tab, "Route 1 rest", "99")
+  var seconds = 0
+  while not messages(tab).is_empty() {
+    wait(1s)
+    seconds += 1
+  }
+
+  enter(tab, "Route 1 rest", "99")
+  wait(1s * (seconds - 1))
+  enter(tab, "Route 1 rest", "99")
+  expect messages(tab).size == 1
+  wait(1s)
+  expect messages(tab).is_empty()
+}
+
 test "the notice about an opened link shows once for two links" {
   tab = open_tab("/")
   tab.visit(link_to(Plan { links: :all_three }))

@@ -1,4 +1,4 @@
-import test_tabs { BrowserTab, css, open_tab }
+import test_tabs { BrowserTab, css, open_tab, wait }
 import ../rules/plan { Plan }
 import ../rules/samples { heavy_rush_plan, uneven_plan }
 import ./helpers { all_stored, enter, open_plan, set_clock }
@@ -155,6 +155,13 @@ test "the clock's hour stays inside the day, and is neither saved nor undone" {
   expect tab.value("Hour on the clock") == "9"
   tab.reload()
   expect tab.value("Hour on the clock") == "12"
+}
+
+test "each tab has its own hour" {
+  (first, second) = (open_tab("/"), open_tab("/"))
+  set_clock(first, 8)
+  wait(1s)
+  expect first.value("Hour on the clock") == "8" and second.value("Hour on the clock") == "12"
 }
 
 test "the clock's middle has just the minute, and the slider has the full time" {

@@ -1,5 +1,6 @@
 import test_tabs { css, open_tab }
-import ./helpers { set_clock }
+import ../rules/plan { Plan }
+import ./helpers { link_to, set_clock }
 
 with test_tabs
 
@@ -11,6 +12,12 @@ test "a request that's met keeps its stamp" {
   tab.click("Start over")
   tab.reload()
   expect tab.texts(css(".tally")) == ["1 of 5 approved"] and tab.count(css(".school .stamp")) == 1
+}
+
+test "a plan from a link earns its stamp, and Undo doesn't take it back" {
+  tab = open_tab(link_to(Plan {}.after([:detour(:hillside_school, true)])))
+  tab.click("Undo")
+  expect not tab.is_checked("Route 2 via School") and tab.count(css(".school .stamp")) == 1
 }
 
 test "the council won't have a rest cut short" {
